@@ -1,0 +1,78 @@
+// Reads the marks of a skyline as columns, and groups the columns into blocks.
+import ./source { Line }
+
+pub table Slope | mark: Ascii {
+  flat          | '#'
+  up            | '/'
+  down          | '\\'
+}
+
+// Heights count rows from the floor. A column is filled with # up to `solid`, and then with slashes
+// up to `top`. An empty column is flat, with both at 0.
+pub data Column { slope: Slope = :flat, solid: Size = 0, top: Size = 0 }
+
+// A level stretch or one ramp. `from` and `to` are the heights at its left and right edges.
+pub data Block { width: Size, from: Size, to: Size }
+
+fn Column.left(self) -> Size {
+  if @slope is :down { @top } else { @solid }
+}
+
+fn Column.right(self) -> Size {
+  if @slope is :up { @top } else { @solid }
+}
+
+// Returns whether this column belongs to the same block as the one before it. A gentle ramp spends
+// several columns in one row.
+pub fn Column.continues(self, previous: Column) -> Bool {
+  is_same_step = self == previous and @top - @solid == 1
+  @slope == previous.slope and (@left() == previous.right() or is_same_step)
+}
+
+// Reads the columns from position `start` up to the last mark. `rows` are in the order of the file.
+pub fn read_columns(rows: [Line], start: Size) -> List<Column> {
+  var columns = List<Column>()
+  for index, row in reverse rows {
+    height = rows.size - index
+    for at in start..row.text.size {
+      if row.text[at] == ' ' { continue }
+
+      slope = Slope.all.first_where(slope => slope.mark == row.text[at])
+        else fail row.mistake_at(at, "a skyline is drawn with #, / and \\")
+      columns.grow_to(at - start + 1, Column {})
+      edit column = columns[at - start]
+
+      // A floating mark usually means that a row has slipped sideways, so nothing is guessed.
+      if column.top != height - 1 { fail row.mistake_at(at, "this mark has a gap under it") }
+      if column.slope != :flat and column.slope != slope {
+        fail row.mistake_at(at, "only the same slash can stand on a slash")
+      }
+
+      column = Column {
+        slope,
+        solid: if slope is :flat { height } else { column.solid },
+        top: height,
+      }
+    }
+  }
+
+  columns
+}
+
+pub fn blocks(columns: [Column]) -> List<Block> {
+  // Every column's time goes to some block.
+  claim result.sum(block => block.width) == columns.size
+
+  var found = List<Block>()
+  for at, column in columns {
+    if at > 0 and column.continues(columns[at - 1]) {
+      edit block = found[found.size - 1]
+      block.width += 1
+      block.to = column.right()
+    } else {
+      found.push(Block { width: 1, from: column.left(), to: column.right() })
+    }
+  }
+
+  found
+}
