@@ -1,0 +1,21 @@
+// Writes a workout out for a person to follow.
+import ./units { clock }
+import ./workout { Interval, Workout }
+
+// Lists every interval, with the time when it starts.
+pub fn timeline(session: Workout) -> Text {
+  total = clock(workout.total_seconds(session.intervals))
+  var text = "{session.title}, {total}\n", start = 0
+  for interval in session.intervals {
+    text += "{clock(start).pad_start(total.size)}  {describe(interval)}\n"
+    start += interval.seconds
+  }
+
+  text
+}
+
+fn describe(interval: Interval) -> Text {
+  time = clock(interval.seconds)
+  if interval.from != interval.to { return "{time} ramp from {interval.from}% to {interval.to}%" }
+  if interval.from == 0 { "{time} rest" } else { "{time} at {interval.from}%" }
+}
