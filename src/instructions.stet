@@ -15,7 +15,17 @@ pub fn timeline(session: Workout) -> Text {
 }
 
 fn describe(interval: Interval) -> Text {
-  time = clock(interval.seconds)
-  if interval.from != interval.to { return "{time} ramp from {interval.from}% to {interval.to}%" }
-  if interval.from == 0 { "{time} rest" } else { "{time} at {interval.from}%" }
+  name = if interval.name.is_empty() { "" } else { " - {interval.name}" }
+  role = match interval.role {
+    :ordinary => ""
+    :locked => " [locked]"
+    :easy(_) => " [easy]"
+  }
+
+  "{clock(interval.seconds)} {describe_effort(interval)}{name}{role}"
+}
+
+fn describe_effort(interval: Interval) -> Text {
+  if interval.from != interval.to { return "ramp from {interval.from}% to {interval.to}%" }
+  if interval.from == 0 { "rest" } else { "at {interval.from}%" }
 }

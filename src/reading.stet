@@ -1,62 +1,109 @@
 // Turns the text of a skyline file into a workout.
 import ./axes
-import ./silhouette
+import ./labels { Label }
+import ./silhouette { Block, Column }
 import ./source { Line, Mistake }
-import ./units { Seconds }
+import ./units { Effort, Seconds }
 import ./workout { Interval, Workout }
 
 // A file's lines, sorted by what they're for.
-type Page { rows: List<Line>, axis: Line, times: Line, settings: List<Line> }
+type Page {
+  rows: List<Line>,
+  axis: Line,
+  times: Line,
+  letters: Line?,
+  legend: List<Line>,
+  settings: List<Line>,
+}
 
-type Settings { title: Text? = none }
+type Settings { title: Text? = none, hard_from: Effort? = none }
 
 pub fn read_workout(file: Str) -> Workout {
   page = lay_out(source.lines(file))
   settings = read_settings(page.settings)
   corner = axes.corner(page.axis)
-  levels = axes.read_levels(page.rows, corner)
-  scale = axes.read_scale(page.axis, page.times)
-
-  columns = silhouette.read_columns(page.rows, corner + 1)
-  if columns.is_empty() {
-    fail page.axis.mistake("nothing is drawn above the time axis")
+  var session = Workout {
+    title: settings.title else workout.default_title,
+    intervals: [],
+    hard_from: settings.hard_from else workout.default_hard_from,
+    scale: axes.read_scale(page.axis, page.times),
+    levels: axes.read_levels(page.rows, corner),
   }
 
-  intervals = silhouette.blocks(columns).map(block => {
-    seconds = Seconds.of(block.width * scale) else fail page.axis.mistake("an interval is too long")
-    Interval { seconds, from: levels[block.from], to: levels[block.to] }
-  })
+  var columns = silhouette.read_columns(page.rows, corner + 1)
+  spans = labels.read_spans(page.letters, page.legend, corner + 1, columns.size)
+  last = spans.last() else fail page.axis.mistake("nothing is drawn above the time axis")
+  columns.grow_to(last.end, Column {})  // Letters past the last mark label a final rest.
 
-  Workout { title: settings.title else "Workout", intervals, scale, levels }
+  for span in spans {
+    blocks = silhouette.blocks(columns[span.start..span.end])
+    var intervals = blocks.map(block => measure(block, session, page.axis))
+    if span.label is some(label) { label.apply(edit intervals, session.hard_from) }
+    session.intervals.append(intervals)
+  }
+
+  // Otherwise one w under a wide warm-up would quietly lock just one column of it.
+  for index in 1..spans.size {
+    at = spans[index].start
+    if (spans[index - 1].label is none or spans[index].label is none)
+        and columns[at].continues(columns[at - 1]) {
+      line = page.letters else panic("a second span comes from a line of letters")
+      fail line.mistake_at(corner + 1 + at, "a block needs a letter under every column, or none")
+    }
+  }
+
+  session
 }
 
-// The rows stand directly on the time axis, and its times are directly under it.
+fn measure(block: Block, session: Workout, axis: Line) -> Interval {
+  seconds = Seconds.of(block.width * session.scale) else fail axis.mistake("a block is too long")
+  Interval { seconds, from: session.levels[block.from], to: session.levels[block.to] }
+}
+
+// The rows stand directly on the time axis. Directly under it are its times, and then any letters.
 fn lay_out(lines: [Line]) -> Page {
   at = lines.find_where(line => axes.is_time_axis(line))
     else fail Mistake { message: "there's no time axis, such as +---------+" }
+
   times = lines.get(at + 1) else fail lines[at].mistake("write the times under the time axis")
 
-  var top = at
-  while top > 0 and is_row(lines[top - 1]) { top -= 1 }
+  var top = at, end = at + 2, letters: Line? = none
+  while top > 0 and is_picture(lines[top - 1]) and lines[top - 1].text.has('|') { top -= 1 }
+  if lines.get(end) is some(line) and is_picture(line) {
+    letters = line
+    end += 1
+  }
 
-  settings = (lines[..top] + lines[at + 2..]).filter(line => not line.text.is_empty())
-  Page { rows: lines[top..at], axis: lines[at], times, settings }
+  others = (lines[..top] + lines[end..]).filter(line => not line.text.is_empty())
+  Page {
+    rows: lines[top..at],
+    axis: lines[at],
+    times,
+    letters,
+    legend: others.filter(line => labels.is_definition(line)),
+    settings: others.filter(line => not labels.is_definition(line)),
+  }
 }
 
-fn is_row(line: Line) -> Bool { line.text.has('|') and not is_setting(line) }
-
-fn is_setting(line: Line) -> Bool { line.text.has(':') }
+fn is_picture(line: Line) -> Bool {
+  not (line.text.is_empty() or line.text.has(':') or line.text.has('='))
+}
 
 fn read_settings(lines: [Line]) -> Settings {
   var settings = Settings {}
   for line in lines {
-    (name, some(value)) = line.text.cut(':')
-      else fail line.mistake("this line isn't a setting, or joined to the skyline")
+    (name, some(value)) = line.text.cut(':') else fail line.mistake(
+      "this line isn't a setting or a label, and isn't joined to the skyline"
+    )
 
     match name.trim() {
       "title" if settings.title is none => settings.title = value.trim()
-      "title" => fail line.mistake("{name.trim()} is set twice")
-      else => fail line.mistake("the only setting is title")
+      "hard" if settings.hard_from is none => {
+        effort = units.parse_effort(value.trim()) else fail line.mistake("expected hard: 90%")
+        settings.hard_from = effort
+      }
+      "title" | "hard" => fail line.mistake("{name.trim()} is set twice")
+      else => fail line.mistake("the settings are title and hard")
     }
   }
 

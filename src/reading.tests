@@ -36,3 +36,65 @@ test "a file that isn't laid out as one skyline is refused" {
 test "an interval that's too long to count is refused" {
   expect read_workout("5% |##\n   ++\n    999999999s") fails Mistake { line: some(2), .. }
 }
+
+const labeled = `
+  hard: 95%
+  100% |    # #
+   50% |//#########
+       +---+
+       0   2:00
+        wwww s eeccr
+
+  w = "warm-up: a | b = c", locked
+  s = 20s "float" 92%
+  e = easy min 45s
+  c = locked
+  r =
+  `
+
+test "labels name, lock and split blocks, and give exact times and efforts" {
+  name = "warm-up: a | b = c"
+  found = read_workout(labeled)
+  expect found.hard_from == 95
+  expect found.intervals == [
+    Interval { seconds: 60, from: 0, to: 50, name, role: :locked },
+    Interval { seconds: 60, from: 50, to: 50, name, role: :locked },
+    Interval { seconds: 30, from: 100, to: 100 },
+    Interval { seconds: 20, from: 92, to: 92, name: "float" },
+    Interval { seconds: 30, from: 100, to: 100 },
+    Interval { seconds: 60, from: 50, to: 50, role: :easy(45) },
+    Interval { seconds: 60, from: 50, to: 50, role: :locked },
+    Interval { seconds: 30, from: 0, to: 0 },
+  ]
+}
+
+// Returns why the file is refused after one edit.
+fn refusal(before: Str, after: Str) -> Text {
+  _ = read_workout(labeled.replace(before, after)) catch mistake { return mistake.describe("") }
+  "accepted"
+}
+
+test "a lock that wouldn't hold is refused" {
+  expect refusal("c = locked", "c = lockd").starts_with(":11: unexpected 'lockd'")
+  expect refusal("eeccr", "eerrr") == ":11: c isn't written under the skyline"
+  expect refusal("wwww", "www ") == ":6:10: a block needs a letter under every column, or none"
+  expect refusal("wwww", " www") == ":6:8: a block needs a letter under every column, or none"
+  expect refusal("c = locked", "c = locked easy").contains("either locked or easy")
+  expect refusal("r =", "c =") == ":12: c is defined twice"
+}
+
+test "a label that doesn't suit its block is refused" {
+  expect refusal("\", locked", "\" 5m").contains("runs under several")
+  expect refusal("92%", "50%-60%").contains("doesn't slope")
+  expect refusal("min 45s", "95%").contains("counts as hard")
+  expect refusal("min 45s", "min 61s").contains("longer than the stretch")
+}
+
+test "a label that can't be read is refused" {
+  expect refusal("20s", each("0s", "20", "20s 30s", "min", "min 5s", "9%%", "\""))
+    .starts_with(":9:")
+  expect refusal("r =", "* =").contains("a letter or a digit")
+  expect refusal("ccr", "ccx").starts_with(":6:18: say what x means")
+  expect refusal(" wwww", "wwwww").contains("left of the skyline")
+  expect refusal("hard: 95%", "hard: 95").starts_with(":1:")
+}

@@ -2,12 +2,36 @@
 import ./axes { Scale }
 import ./units { Effort, Seconds }
 
+pub const default_title = "Workout"
+pub const default_hard_from: Effort = 80
+
+// What shortening may do to an interval.
+pub type Role =
+  | ordinary       // It can only go along with a round of a repeat.
+  | locked         // It always stays whole.
+  | easy(Seconds)  // It can also be trimmed, down to this minimum.
+
 // A ramp goes evenly from one effort to another. A level interval has the same effort for both.
-pub data Interval { seconds: Seconds, from: Effort, to: Effort }
+pub data Interval {
+  seconds: Seconds,
+  from: Effort,
+  to: Effort,
+  name: Text = "",
+  role: Role = :ordinary,
+}
+
+pub fn Interval.peak(self) -> Effort { max(@from, @to) }
+
+pub fn Interval.is_hard(self, hard_from: Effort) -> Bool {
+  claim result == (@from >= hard_from or @to >= hard_from)
+
+  @peak() >= hard_from
+}
 
 pub data Workout {
   title: Text,
   intervals: List<Interval>,
+  hard_from: Effort,
   scale: Scale,
   levels: List<Effort>,  // The efforts on the axis, going upward from 0%.
 }
