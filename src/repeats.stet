@@ -1,0 +1,80 @@
+// Folds intervals into nested repeats.
+import ./patterns { Patterns }
+import ./units { Effort }
+import ./workout { Interval }
+
+pub type Step = single(Interval) | repeat(Repeat)
+
+// `between` comes between rounds, and not after the last. That's how four sprints with three
+// recoveries are one repeat.
+pub data Repeat { rounds: Int, body: List<Step>, between: List<Interval> }
+
+// What a client who follows the steps will do.
+pub spec fn unfolded(steps: [Step]) -> [Interval] {
+  last = steps.last() else return []
+  before = unfolded(steps[..steps.size - 1])
+  match last {
+    :single(interval) => before + [interval]
+    :repeat(repeat) => before + repeated(unfolded(repeat.body), repeat.between, repeat.rounds)
+  }
+}
+
+spec fn repeated(body: [Interval], between: [Interval], rounds: Int) -> [Interval] {
+  if rounds <= 0 { return [] }
+  if rounds == 1 { body } else { repeated(body, between, rounds - 1) + between + body }
+}
+
+pub fn fold(intervals: [Interval], hard_from: Effort) -> List<Step> {
+  claim unfolded(result) == intervals
+
+  fold_part(intervals, 0, intervals.size, Patterns.new(intervals, hard_from))
+}
+
+fn fold_part(intervals: [Interval], start: Size, end: Size, found: Patterns) -> List<Step> {
+  require start <= end <= intervals.size
+  claim unfolded(result) == intervals[start..end]
+
+  var steps = List<Step>(), at = start
+  while at < end {
+    invariant start <= at <= end and unfolded(steps) == intervals[start..at]
+
+    if found.best(at, end) is some(pattern) {
+      body = intervals[at..at + pattern.body]
+      between = intervals[at + pattern.body..at + pattern.body + pattern.between]
+      (rounds, size) = count_rounds(intervals[at..end], body, between, pattern.rounds)
+      steps.push(:repeat(Repeat {
+        rounds,
+        body: fold_part(intervals, at, at + body.size, found),
+        between: copy between,
+      }))
+
+      at += size
+    } else {
+      steps.push(:single(intervals[at]))
+      at += 1
+    }
+  }
+
+  steps
+}
+
+// Returns how many rounds, up to `most`, `rest` begins with, and how many intervals they take.
+fn count_rounds(rest: [Interval], body: [Interval], between: [Interval], most: Int) -> (Int, Size) {
+  require body.size <= rest.size and rest[..body.size] == body
+  claim result.1 <= rest.size and repeated(body, between, result.0) == rest[..result.1]
+
+  var rounds = 1, size = body.size
+  while rounds < most {
+    invariant rounds >= 1 and size <= rest.size and repeated(body, between, rounds) == rest[..size]
+
+    next_body = size + between.size
+    next_end = next_body + body.size
+    if next_end > rest.size { break }
+    if rest[size..next_body] != between or rest[next_body..next_end] != body { break }
+
+    rounds += 1
+    size = next_end
+  }
+
+  (rounds, size)
+}

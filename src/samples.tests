@@ -1,0 +1,64 @@
+// Small workouts for tests, written with one letter for each interval. Capitals are hard.
+import ./workout { Interval, Workout }
+
+const kinds: List<(Char, Interval)> = [
+  ('S', Interval { seconds: 30, from: 150, to: 150, name: "sprint" }),
+  ('T', Interval { seconds: 240, from: 100, to: 100 }),
+  ('U', Interval { seconds: 90, from: 60, to: 100 }),
+  ('L', Interval { seconds: 10, from: 150, to: 150, role: :locked }),
+  ('r', Interval { seconds: 60, from: 40, to: 40 }),
+  ('b', Interval { seconds: 180, from: 40, to: 40, name: "break" }),
+  ('m', Interval { seconds: 120, from: 70, to: 70 }),
+  ('z', Interval { seconds: 45, from: 0, to: 0 }),
+  ('e', Interval { seconds: 300, from: 60, to: 60, role: :easy(0) }),
+  ('f', Interval { seconds: 200, from: 60, to: 40, role: :easy(100) }),
+  ('w', Interval { seconds: 300, from: 40, to: 60, name: "warm-up", role: :locked }),
+]
+
+pub fn intervals(letters: Str) -> List<Interval> {
+  letters.char_list().map(letter => {
+    kind = kinds.first_where(kind => kind.0 == letter) else panic("no such letter")
+    kind.1
+  })
+}
+
+// Spells intervals in letters. One that's been trimmed is followed by its seconds.
+pub fn letters(found: [Interval]) -> Text {
+  spelled = found.map(interval => {
+    kind = kinds.first_where(kind => Interval { ..kind.1, seconds: interval.seconds } == interval)
+      else panic("no such interval")
+    if kind.1 == interval { "{kind.0}" } else { "{kind.0}{interval.seconds}" }
+  })
+
+  spelled.join("")
+}
+
+pub fn session(letters: Str) -> Workout {
+  Workout {
+    title: "Sample",
+    intervals: intervals(letters),
+    hard_from: 80,
+    scale: 30,
+    levels: [0, 40, 60, 100, 150],
+  }
+}
+
+// Random intervals seldom repeat, so generated tests build their workouts from these.
+pub type Kind = Int where 0 <= it < 11
+pub type Rounds = Int where 1 <= it <= 4
+pub data Part { work: Kind, rest: Kind?, reps: Rounds, sets: Rounds, pause: Kind?, has_last: Bool }
+pub type Parts = List<Part> where it.size <= 4
+
+pub fn spell(parts: Parts) -> Text {
+  spelled = parts.map(part => {
+    set = repeat_letters("{kinds[part.work].0}", part.rest, part.reps, part.has_last)
+    repeat_letters(set, part.pause, part.sets, part.has_last)
+  })
+
+  spelled.join("")
+}
+
+fn repeat_letters(body: Str, rest: Kind?, rounds: Rounds, has_last: Bool) -> Text {
+  between = if rest is some(kind) { "{kinds[kind].0}" } else { "" }
+  "{body}{between}".repeat(rounds - 1) + body + if has_last { between } else { "" }
+}
