@@ -4,11 +4,16 @@ import io
 import system
 import ./instructions
 import ./reading
+import ./repeats
 import ./source { Mistake }
 
 // Reads workouts that are drawn as skylines. A FILE of - is standard input.
 type Command =
-  | steps(file: cli.FileOrDash)  // write the workout out as instructions
+  | steps(file: cli.FileOrDash, StepsOptions)  // write the workout out as instructions
+
+data StepsOptions {
+  flat: Bool,  // list every interval with its start time, in place of repeats
+}
 
 Command is cli.Cli
 
@@ -28,9 +33,19 @@ fn load<T: Owned>(file: cli.FileOrDash, parse: fn(Str) -> T fails Mistake) -> T 
   parse(text) catch mistake { fail bad_input(mistake.describe(file.text())) }
 }
 
+fn steps(file: cli.FileOrDash, options: StepsOptions) -> Text {
+  session = load(file, reading.read_workout)
+  instructions.heading(session)
+    + if options.flat {
+      instructions.timeline(session.intervals)
+    } else {
+      instructions.outline(repeats.fold(session.intervals, session.hard_from))
+    }
+}
+
 fn run(command: Command) {
   output = match command {
-    :steps(file) => instructions.timeline(load(file, reading.read_workout))
+    :steps(file, options) => steps(file, options)
   }
 
   io.with_stdout(print => print(output)) catch e {

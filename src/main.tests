@@ -9,8 +9,10 @@ const hill = `
       0   2:00
   `
 
+const sprints: [u8] = embed "../examples/sprints.sky"
+
 fn with_tool(scene: fn()) {
-  scenarios.run(main, autostart: false, files: [("hill", hill)], scene)
+  scenarios.run(main, autostart: false, files: [("hill", hill.bytes), ("sprints", sprints)], scene)
 }
 
 fn printed(lines: Str) -> CommandResult { CommandResult { stdout: "{lines}\n" } }
@@ -22,16 +24,33 @@ fn refused(exit_code: u8, message: Str) -> CommandResult {
 test "a skyline is listed from a file or from standard input" with scenarios {
   expected = printed(`
     Hill, 4:30
-    0:00  2:00 at 50%
-    2:00  0:30 at 90%
-    2:30  0:30 ramp from 90% to 50%
-    3:00  1:00 rest
-    4:00  0:30 at 50%
+      0:00  2:00 at 50%
+      2:00  0:30 at 90%
+      2:30  0:30 ramp from 90% to 50%
+      3:00  1:00 rest
+      4:00  0:30 at 50%
     `)
   with_tool(() => {
-    expect run_command("steps hill") == expected
-    expect run_command("steps -", input: hill) == expected
+    expect run_command("steps hill --flat") == expected
+    expect run_command("steps - --flat", input: hill) == expected
   })
+}
+
+test "sprints are written as three sets of four" with scenarios {
+  expected = printed(`
+    Tuesday sprints, 36:00
+      3:00 ramp from 40% to 70% - warm-up [locked]
+      2:00 at 70% - warm-up [locked]
+      3:00 at 55% - spin [easy]
+      3 sets of:
+        4 reps of:
+          0:20 at 150% - sprint
+          between reps: 1:00 at 40%
+        between sets: 3:00 at 40%
+      6:00 at 55% - ride home [easy]
+      3:00 ramp from 55% to 25% - cool-down [locked]
+    `)
+  with_tool(() => { expect run_command("steps sprints") == expected })
 }
 
 test "input that can't be read is reported with its place" with scenarios {

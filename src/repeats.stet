@@ -9,6 +9,24 @@ pub type Step = single(Interval) | repeat(Repeat)
 // recoveries are one repeat.
 pub data Repeat { rounds: Int, body: List<Step>, between: List<Interval> }
 
+// What a round is called: a rep, a set if it holds reps, and a block if it holds sets.
+pub fn Repeat.noun(self) -> Str {
+  match depth(@body) {
+    0 => "rep"
+    1 => "set"
+    else => "block"
+  }
+}
+
+fn depth(steps: [Step]) -> Int {
+  var deepest = 0
+  for step in steps {
+    if step is :repeat(repeat) { deepest = max(deepest, depth(repeat.body) + 1) }
+  }
+
+  deepest
+}
+
 // What a client who follows the steps will do.
 pub spec fn unfolded(steps: [Step]) -> [Interval] {
   last = steps.last() else return []
