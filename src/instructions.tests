@@ -33,13 +33,13 @@ fn follow(lines: [Str]) -> List<Text> {
 
 test "following the written repeats gives every interval, in order" (parts: Parts) {
   intervals = samples.intervals(samples.spell(parts))
-  written = outline(repeats.fold(intervals, 80), "")
-  expect follow(written.lines()) == intervals.map(interval => describe(interval))
+  written = outline(repeats.fold(intervals, 80), none, "")
+  expect follow(written.lines()) == intervals.map(interval => describe(interval, none))
 }
 
 test "rounds are called reps, sets and blocks" {
   steps = repeats.fold(samples.intervals("SzSbSzSfmSzSbSzS"), 80)
-  expect outline(steps, "").trim_end() == `
+  expect outline(steps, none, "").trim_end() == `
     2 blocks of:
       2 sets of:
         2 reps of:

@@ -2,6 +2,7 @@
 import cli
 import io
 import system
+import ./clients { Client }
 import ./instructions
 import ./reading
 import ./repeats
@@ -12,9 +13,12 @@ type Command =
   | steps(file: cli.FileOrDash, StepsOptions)  // write the workout out as instructions
 
 data StepsOptions {
-  flat: Bool,  // list every interval with its start time, in place of repeats
-}
+  clients: cli.FileOrDash?,  // give each client in this file their own targets
+  only: Text?,               // write just this client's copy
+  flat: Bool,                // list every interval with its start time, in place of repeats
+} where only is none or clients is not none, "--only needs --clients"
 
+StepsOptions is cli.Cli { clients as "-c --clients FILE", only as "--only NAME" }
 Command is cli.Cli
 
 table Problem | exit_code: u8 {
@@ -35,12 +39,34 @@ fn load<T: Owned>(file: cli.FileOrDash, parse: fn(Str) -> T fails Mistake) -> T 
 
 fn steps(file: cli.FileOrDash, options: StepsOptions) -> Text {
   session = load(file, reading.read_workout)
-  instructions.heading(session)
-    + if options.flat {
-      instructions.timeline(session.intervals)
-    } else {
-      instructions.outline(repeats.fold(session.intervals, session.hard_from))
+  readers = choose_readers(options)
+  folded = if options.flat {
+    none
+  } else {
+    some(repeats.fold(session.intervals, session.hard_from))
+  }
+
+  copies = readers.map(client => {
+    body = match folded {
+      some(steps) => instructions.outline(steps, client)
+      none => instructions.timeline(session.intervals, client)
     }
+
+    instructions.heading(session, client) + body
+  })
+
+  copies.join("\n")
+}
+
+// Returns who gets a copy of the instructions. None stands for the coach.
+fn choose_readers(options: StepsOptions) -> List<Client?> {
+  file = options.clients else return [none]
+  listed = load(file, clients.read_clients)
+  name = options.only else return listed.map(client => some(client))
+  client = listed.first_where(client => client.is_called(name))
+    else fail bad_input("{file.text()}: no client is called {name}")
+
+  [client]
 }
 
 fn run(command: Command) {

@@ -10,9 +10,15 @@ const hill = `
   `
 
 const sprints: [u8] = embed "../examples/sprints.sky"
+const client_list: [u8] = embed "../examples/clients.txt"
 
 fn with_tool(scene: fn()) {
-  scenarios.run(main, autostart: false, files: [("hill", hill.bytes), ("sprints", sprints)], scene)
+  scenarios.run(
+    main,
+    autostart: false,
+    files: [("hill", hill.bytes), ("sprints", sprints), ("clients", client_list)],
+    scene,
+  )
 }
 
 fn printed(lines: Str) -> CommandResult { CommandResult { stdout: "{lines}\n" } }
@@ -51,6 +57,39 @@ test "sprints are written as three sets of four" with scenarios {
       3:00 ramp from 55% to 25% - cool-down [locked]
     `)
   with_tool(() => { expect run_command("steps sprints") == expected })
+}
+
+test "each client gets a copy with their own targets" with scenarios {
+  expected = printed(`
+    Hill, 4:30, for Ana (100% is 250 W)
+      2:00 at 125 W
+      0:30 at 225 W
+      0:30 ramp from 225 W to 125 W
+      1:00 rest
+      0:30 at 125 W
+
+    Hill, 4:30, for Ben (100% is 4:30 /km)
+      2:00 at 9:00 /km
+      0:30 at 5:00 /km
+      0:30 ramp from 5:00 /km to 9:00 /km
+      1:00 rest
+      0:30 at 9:00 /km
+    `)
+  with_tool(() => {
+    expect run_command("steps hill -c -", input: "Ana: 250 W\nBen: 4:30 /km") == expected
+  })
+}
+
+test "one client can be picked" with scenarios {
+  with_tool(() => {
+    written = run_command("steps sprints --clients clients --only chloé").stdout
+    expect written.contains("0:20 at 188 bpm max - sprint") and not written.contains("Ana")
+    expect run_command("steps hill -c clients --only Ana --flat").stdout
+      .contains("2:00  0:30 at 225 W")
+    expect run_command("steps hill -c clients --only Dee")
+      == refused(2, "clients: no client is called Dee")
+    expect run_command("steps hill --only Ana").exit_code == 2
+  })
 }
 
 test "input that can't be read is reported with its place" with scenarios {
