@@ -26,6 +26,7 @@ pub fn read_workout(file: Str) -> Workout {
     title: settings.title else workout.default_title,
     intervals: [],
     hard_from: settings.hard_from else workout.default_hard_from,
+    width: 0,
     scale: axes.read_scale(page.axis, page.times),
     levels: axes.read_levels(page.rows, corner),
   }
@@ -34,6 +35,7 @@ pub fn read_workout(file: Str) -> Workout {
   spans = labels.read_spans(page.letters, page.legend, corner + 1, columns.size)
   last = spans.last() else fail page.axis.mistake("nothing is drawn above the time axis")
   columns.grow_to(last.end, Column {})  // Letters past the last mark label a final rest.
+  session.width = columns.size
 
   for span in spans {
     blocks = silhouette.blocks(columns[span.start..span.end])

@@ -38,6 +38,7 @@ pub fn session(letters: Str) -> Workout {
     title: "Sample",
     intervals: intervals(letters),
     hard_from: 80,
+    width: 100,
     scale: 30,
     levels: [0, 40, 60, 100, 150],
   }

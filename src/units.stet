@@ -1,7 +1,8 @@
 // Times and efforts, as a coach writes them.
 
 // These bounds are far beyond any workout. They're only here so that sums can't overflow.
-pub type Seconds = Int where 0 <= it <= 1_000_000_000
+pub const max_seconds = 1_000_000_000
+pub type Seconds = Int where 0 <= it <= max_seconds
 pub type Effort = Int where 0 <= it <= 1_000_000  // In percent of a client's baseline.
 
 const time_units: List<(Ascii, Int)> = [('h', 3600), ('m', 60), ('s', 1)]

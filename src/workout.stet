@@ -32,6 +32,9 @@ pub data Workout {
   title: Text,
   intervals: List<Interval>,
   hard_from: Effort,
+
+  // How the coach drew it.
+  width: Size,
   scale: Scale,
   levels: List<Effort>,  // The efforts on the axis, going upward from 0%.
 }

@@ -1,0 +1,169 @@
+// Draws a workout as a skyline file that reads back as the same intervals.
+import unicode
+import ./axes { Scale }
+import ./silhouette { Column }
+import ./units { Effort, Seconds, clock }
+import ./workout { Interval, Workout }
+
+// A drawing may be this wide, or as wide as the coach's own, before its scale is made coarser.
+const usual_width = 120
+const tick_spacing = 10
+
+// A drawing has to reach its first tick at a time that can be read.
+const coarsest_scale = units.max_seconds / tick_spacing
+
+// One interval as it's drawn. `label` is its line in the legend, after the =.
+type Shape { columns: List<Column>, label: Text?, is_for_one_block: Bool }
+
+pub fn draw(session: Workout) -> Text {
+  scale = choose_scale(session)
+  var levels = session.levels + session.intervals.flat_map(interval => [interval.from, interval.to])
+  levels.sort()
+  levels.dedup()
+
+  shapes = shape_all(session.intervals, levels, scale)
+  columns = shapes.flat_map(shape => shape.columns)
+  corner = "{levels[levels.size - 1]}% ".size
+
+  var lines: List<Text> = ["title: {session.title}"]
+  if session.hard_from != workout.default_hard_from { lines.push("hard: {session.hard_from}%") }
+  lines.push("")
+  for height in reverse 1..levels.size {
+    lines.push("{levels[height]}% ".pad_start(corner) + "|" + draw_row(columns, height))
+  }
+
+  lines.append(draw_time_axis(corner, columns.size, scale))
+  lines.append(draw_labels(corner, shapes))
+  lines.map(line => "{line.trim_end()}\n").join("")
+}
+
+// Keeps the coach's scale if it can, so that the two skylines can be compared by eye.
+fn choose_scale(session: Workout) -> Scale {
+  room = max(session.width, usual_width) * session.scale
+  factor = max(workout.total_seconds(session.intervals).ceil_div(room), 1)
+  min(session.scale * factor, coarsest_scale)
+}
+
+fn shape_all(intervals: [Interval], levels: [Effort], scale: Scale) -> List<Shape> {
+  var shapes = intervals.map(interval => shape(interval, levels, scale))
+
+  // Blocks that would run together, and a final rest, can only be seen by their letters.
+  for at, interval in intervals {
+    is_last = at == intervals.size - 1
+    is_hidden = (at > 0 and runs_into(shapes[at - 1], shapes[at]))
+      or if is_last { interval.peak() == 0 } else { runs_into(shapes[at], shapes[at + 1]) }
+    if is_hidden and shapes[at].label is none {
+      shapes[at].label = clock(interval.seconds)
+      shapes[at].is_for_one_block = true
+    }
+  }
+
+  shapes
+}
+
+fn runs_into(left: Shape, right: Shape) -> Bool {
+  right.columns[0].continues(left.columns[left.columns.size - 1])
+}
+
+fn shape(interval: Interval, levels: [Effort], scale: Scale) -> Shape {
+  width = max(interval.seconds / scale, 1)
+  from = levels.find(interval.from) else panic("every effort has a row")
+  to = levels.find(interval.to) else panic("every effort has a row")
+
+  var words = List<Text>(), is_for_one_block = width * scale != interval.seconds
+  if not interval.name.is_empty() { words.push("\"{interval.name}\"") }
+  if is_for_one_block { words.push(clock(interval.seconds)) }
+  match interval.role {
+    :ordinary => {}
+    :locked => words.push("locked")
+    :easy(0) => words.push("easy")
+    :easy(minimum) => {
+      words.push("easy min {clock(minimum)}")
+      is_for_one_block = true
+    }
+  }
+
+  label = if words.is_empty() { none } else { some(words.join(" ")) }
+  Shape { columns: draw_columns(width, from, to), label, is_for_one_block }
+}
+
+fn draw_columns(width: Size, from: Size, to: Size) -> List<Column> {
+  if from == to { return List.filled(width, Column { solid: from, top: from }) }
+
+  (low, rise) = (min(from, to), (to - from).abs())
+  climb = List.filled_by(width, at => {
+    solid = low + at * rise / width
+    top = max(solid + 1, low + (at + 1) * rise / width)
+    Column { slope: if from < to { :up } else { :down }, solid, top }
+  })
+
+  if from < to { climb } else { climb.reversed() }
+}
+
+fn draw_row(columns: [Column], height: Size) -> Text {
+  var row = ""
+  for column in columns {
+    row.push(
+      if height <= column.solid {
+        '#'
+      } else if height <= column.top {
+        column.slope.mark
+      } else {
+        ' '
+      }
+    )
+  }
+
+  row
+}
+
+fn draw_time_axis(corner: Size, width: Size, scale: Scale) -> List<Text> {
+  var axis = " ".repeat(corner) + "+", times = " ".repeat(corner) + "0"
+  for tick in 1..=width.ceil_div(tick_spacing) {
+    axis += "-".repeat(tick_spacing - 1) + "+"
+    at = axis.size - 1
+    if Seconds.of(tick * tick_spacing * scale) is some(time) and times.size < at {
+      times += " ".repeat(at - times.size) + clock(time)
+    }
+  }
+
+  [axis, times]
+}
+
+// Returns the line of letters and the legend, or nothing if no shape has a label.
+fn draw_labels(corner: Size, shapes: [Shape]) -> List<Text> {
+  var letters = " ".repeat(corner + 1), legend = List<Text>()
+  var keys = Map<(Text, Bool), Char>(), taken = Set<Char>(), is_alternate = false
+  for at, shape in shapes {
+    label = shape.label else {
+      letters += " ".repeat(shape.columns.size)
+      continue
+    }
+
+    // Neighbors with the same label take turns with two letters, if one would make them one block.
+    if at == 0 or shapes[at - 1].label != label {
+      is_alternate = false
+    } else if shape.is_for_one_block or runs_into(shapes[at - 1], shape) {
+      is_alternate = not is_alternate
+    }
+
+    key = keys.get_or_insert_by((label, is_alternate), () => free_key(label, taken))
+    if taken.add(key) { legend.push("{key} = {label}") }
+    letters += "{key}".repeat(shape.columns.size)
+  }
+
+  if legend.is_empty() { [] } else { [letters, ""] + legend }
+}
+
+// Prefers a letter of the label itself, such as w for a warm-up.
+fn free_key(label: Str, taken: Set<Char>) -> Char {
+  for key in "{label.lower_ascii()}abcdefghijklmnopqrstuvwxyz".chars {
+    if key is 'a'..='z' and not taken.has(key) { return key }
+  }
+
+  for code in u32('A')..=0x10ffff {
+    if Char.of(code) is some(key) and unicode.is_letter(key) and not taken.has(key) { return key }
+  }
+
+  panic("a workout has fewer labels than Unicode has letters")
+}

@@ -1,0 +1,73 @@
+import ./reading
+import ./samples { Parts }
+import ./workout { Role }
+
+fn expect_reads_back(session: Workout) {
+  found = reading.read_workout(draw(session))
+  expect found.intervals == session.intervals
+  expect found.title == session.title and found.hard_from == session.hard_from
+}
+
+test "a workout is drawn to the coach's scale" {
+  expect draw(samples.session("wSrSrUzf")).trim_end() == `
+    title: Sample
+
+    150% |          #  #
+    100% |          #  #  ///
+     60% |//////////#  #  ### \\\\\\
+     40% |################### ######
+         +---------+---------+---------+
+         0         5:00      10:00     15:00
+          wwwwwwwwwws  s     aeeeeee
+
+    w = "warm-up" locked
+    s = "sprint"
+    a = 0:45
+    e = 3:20 easy min 1:40
+    `
+}
+
+test "repeating workouts read back" (parts: Parts) {
+  expect_reads_back(samples.session(samples.spell(parts) + each("S", "z")))
+}
+
+// With few efforts and times, neighbors are often alike.
+type Level = Int where 0 <= it <= 3
+type Length = Int where 1 <= it <= 9
+data Sketch { length: Length, from: Level, to: Level, is_named: Bool, role: Level }
+
+test "any intervals read back" (sketches: List<Sketch>, scale: Length) {
+  if sketches.is_empty() { return }
+
+  roles: List<Role> = [:ordinary, :locked, :easy(0), :easy(1)]
+  intervals = sketches.map(sketch => Interval {
+    seconds: sketch.length,
+    from: sketch.from * 30,
+    to: sketch.to * 30,
+    name: if sketch.is_named { " é: |= // " } else { "" },
+    role: roles[sketch.role],
+  })
+
+  expect_reads_back(Workout { ..samples.session(""), intervals, scale, hard_from: 95 })
+}
+
+test "every pair of neighboring shapes reads back" {
+  var intervals = List<Interval>()
+  for _ in 0..2 {
+    intervals.push(Interval { seconds: each(30, 90), from: each(0, 40, 60), to: each(0, 40, 60) })
+  }
+
+  expect_reads_back(Workout { ..samples.session(""), intervals })
+}
+
+test "more labels than the alphabet has read back" {
+  intervals = List.filled_by(200, at => Interval { seconds: at + 1, from: 50, to: 50 })
+  expect_reads_back(Workout { ..samples.session(""), intervals })
+}
+
+test "a very long interval is drawn at a coarser scale" {
+  intervals: List<Interval> = [Interval { seconds: units.max_seconds, from: 0, to: 1_000_000 }]
+  session = Workout { ..samples.session(""), intervals, scale: each(1, 7, units.max_seconds) }
+  expect_reads_back(session)
+  expect draw(session).lines().all(line => line.size < 150)
+}
