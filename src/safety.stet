@@ -1,0 +1,161 @@
+// What shortening may do. A shortened session is given as `kept`, which has the seconds that remain
+// of each drawn interval. So there's no way to say that one is added, moved or made harder.
+import ./units { Effort }
+import ./workout { Interval }
+
+pub spec fn is_safe(drawn: [Interval], kept: [Int], hard_from: Effort) -> Bool {
+  kept.size == drawn.size
+    and (every at in 0..drawn.size { is_allowed(drawn[at], kept[at]) })
+    and every second in 0..drawn.size {
+      every first in 0..second {
+        if are_hard_neighbors(drawn, kept, hard_from, first, second) {
+          is_recovered(drawn[first + 1..second], kept[first + 1..second], hard_from)
+        }
+      }
+    }
+}
+
+// A locked interval stays whole, and only an easy one can be trimmed.
+pub spec fn is_allowed(interval: Interval, kept: Int) -> Bool {
+  kept == interval.seconds or match interval.role {
+    :locked => false
+    :ordinary => kept == 0
+    :easy(minimum) => kept == 0 or minimum <= kept < interval.seconds
+  }
+}
+
+pub spec fn remains_hard(drawn: [Interval], kept: [Int], hard_from: Effort, at: Int) -> Bool {
+  0 <= at < drawn.size and at < kept.size and kept[at] > 0 and drawn[at].is_hard(hard_from)
+}
+
+// Both are hard and remain, and no other hard interval remains between them.
+pub spec fn are_hard_neighbors(
+  drawn: [Interval],
+  kept: [Int],
+  hard_from: Effort,
+  first: Int,
+  second: Int,
+) -> Bool {
+  remains_hard(drawn, kept, hard_from, first)
+    and remains_hard(drawn, kept, hard_from, second)
+    and every at in first + 1..second { not remains_hard(drawn, kept, hard_from, at) }
+}
+
+// `gap` is all that was drawn between two hard neighbors. If it has no hard intervals, it stays
+// whole. Otherwise what remains of it makes up for the recovery at each of its ends.
+pub spec fn is_recovered(gap: [Interval], kept: [Int], hard_from: Effort) -> Bool {
+  if kept.size != gap.size { return false }
+  if has_no_hard(gap, hard_from) {
+    return every at in 0..gap.size { kept[at] == gap[at].seconds }
+  }
+
+  every at in 0..gap.size {
+    if gap[at].is_hard(hard_from) {
+      (if has_no_hard(gap[..at], hard_from) { makes_up_for(gap, kept, gap[..at]) })
+        and (if has_no_hard(gap[at + 1..], hard_from) { makes_up_for(gap, kept, gap[at + 1..]) })
+    }
+  }
+}
+
+spec fn has_no_hard(intervals: [Interval], hard_from: Effort) -> Bool {
+  every interval in intervals { not interval.is_hard(hard_from) }
+}
+
+// What remains is at least as long as `recovery`, and has at least as much time at or below each of
+// its efforts. So a longer stretch at 70% doesn't make up for a rest at 40%.
+spec fn makes_up_for(gap: [Interval], kept: [Int], recovery: [Interval]) -> Bool {
+  kept.sum() >= recovery.sum(interval => Int(interval.seconds)) and every level in recovery {
+    range_list(0, min(gap.size, kept.size))
+        .sum(at => if gap[at].peak() <= level.peak() { kept[at] } else { 0 })
+      >= recovery.sum(interval => if interval.peak() <= level.peak() {
+        Int(interval.seconds)
+      } else {
+        0
+      })
+  }
+}
+
+pub fn check(drawn: [Interval], kept: [Int], hard_from: Effort) -> Bool {
+  require kept.size == drawn.size
+  claim result == is_safe(drawn, kept, hard_from)
+
+  var previous: Size? = none
+  for at, interval in drawn {
+    invariant every done in 0..at { is_allowed(drawn[done], kept[done]) }
+    invariant if previous is some(last) { last < at and remains_hard(drawn, kept, hard_from, last) }
+    invariant every done in 0..at {
+      if remains_hard(drawn, kept, hard_from, done) { previous is some(last) and done <= last }
+    }
+
+    invariant every second in 0..at {
+      every first in 0..second {
+        if are_hard_neighbors(drawn, kept, hard_from, first, second) {
+          is_recovered(drawn[first + 1..second], kept[first + 1..second], hard_from)
+        }
+      }
+    }
+
+    if not allows(interval, kept[at]) { return false }
+    if kept[at] <= 0 or not interval.is_hard(hard_from) { continue }
+    if previous is some(last) {
+      prove are_hard_neighbors(drawn, kept, hard_from, last, at)
+      if not recovers(drawn[last + 1..at], kept[last + 1..at], hard_from) { return false }
+    }
+
+    previous = at
+  }
+
+  true
+}
+
+fn allows(interval: Interval, kept: Int) -> Bool {
+  claim result == is_allowed(interval, kept)
+
+  if kept == interval.seconds { return true }
+  if interval.role is :easy(minimum) and minimum <= kept < interval.seconds { return true }
+  kept == 0 and interval.role != :locked
+}
+
+fn recovers(gap: [Interval], kept: [Int], hard_from: Effort) -> Bool {
+  require kept.size == gap.size
+  claim result == is_recovered(gap, kept, hard_from)
+
+  first = gap.find_where(interval => interval.is_hard(hard_from)) else {
+    for at, interval in gap {
+      if kept[at] != interval.seconds { return false }
+    }
+
+    return true
+  }
+
+  last = gap.find_last_where(interval => interval.is_hard(hard_from)) else panic("one is hard")
+  covers(gap, kept, gap[..first]) and covers(gap, kept, gap[last + 1..])
+}
+
+fn covers(gap: [Interval], kept: [Int], recovery: [Interval]) -> Bool {
+  require kept.size == gap.size
+  claim result == makes_up_for(gap, kept, recovery)
+
+  kept.sum() >= workout.total_seconds(recovery) and recovery.all(level => {
+    needed = recovery.sum(interval => if interval.peak() <= level.peak() {
+      Int(interval.seconds)
+    } else {
+      0
+    })
+
+    kept_at_or_below(gap, kept, level.peak()) >= needed
+  })
+}
+
+fn kept_at_or_below(gap: [Interval], kept: [Int], ceiling: Effort) -> Int {
+  require kept.size == gap.size
+  claim result
+    == range_list(0, gap.size).sum(at => if gap[at].peak() <= ceiling { kept[at] } else { 0 })
+
+  var total = 0
+  for at, interval in gap {
+    if interval.peak() <= ceiling { total += kept[at] }
+  }
+
+  total
+}

@@ -1,0 +1,36 @@
+import ./samples
+
+// `marks` has a character under each letter: + keeps it, - removes it and / halves it.
+fn passes(letters: Str, marks: Str) -> Bool {
+  drawn = samples.intervals(letters)
+  kept = List.filled_by(drawn.size, at => match marks[at] {
+    '+' => Int(drawn[at].seconds)
+    '/' => drawn[at].seconds / 2
+    else => 0
+  })
+
+  check(drawn, kept, 80)
+}
+
+test "a locked interval stays whole, and only an easy one is trimmed" {
+  expect passes("wefS", "+//+")
+  expect not passes("wefS", each("-+++", "/+++", "+++/"))
+  expect not check(samples.intervals("f"), [each(-1, 99, 201)], 80)
+}
+
+test "the recovery between two hard intervals stays whole, even if it's marked easy" {
+  expect passes("eSeSe", "-+++/")
+  expect not passes("eSeSe", each("++/++", "++-++"))
+  expect not passes("UerS", each("+-++", "++-+"))
+}
+
+test "a round can go if both neighbors keep their recovery" {
+  expect passes("SrSrS", "+--++") and passes("SrSrS", "++--+") and passes("SrSrS", "+----")
+  expect not passes("SrSrS", "+---+")
+  expect passes("SrSbT", "+--++") and passes("SbSrT", "++--+")
+  expect not passes("SrSbT", "++--+") and not passes("SbSrT", "+--++")
+}
+
+test "a longer but harder recovery doesn't make up for an easier one" {
+  expect not passes("SrSmT", "+--++") and not passes("SmSrT", "++--+")
+}
