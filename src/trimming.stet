@@ -1,0 +1,107 @@
+// Trims the stretches that are marked easy. As in the safety module, `kept` has the seconds that
+// remain of each drawn interval.
+import ./axes { Scale }
+import ./safety { are_hard_neighbors, is_safe, remains_hard }
+import ./units { Effort }
+import ./workout { Interval }
+
+// Returns the seconds that could be trimmed from each interval. Anything from the first remaining
+// hard interval to the last is work or recovery, and has none to spare.
+fn spare_seconds(drawn: [Interval], kept: [Int], hard_from: Effort) -> List<Int> {
+  require kept.size == drawn.size
+  claim result.size == drawn.size
+  claim every at in 0..drawn.size {
+    result[at] == 0 or (drawn[at].role is :easy(minimum) and 0 < result[at] == kept[at] - minimum)
+  }
+
+  claim every first in 0..drawn.size {
+    every second in first..drawn.size {
+      if remains_hard(drawn, kept, hard_from, first)
+          and remains_hard(drawn, kept, hard_from, second) {
+        every at in first..=second { result[at] == 0 }
+      }
+    }
+  }
+
+  var work_start = drawn.size, work_end: Size = 0
+  for at, interval in drawn {
+    invariant every done in 0..at {
+      if remains_hard(drawn, kept, hard_from, done) { work_start <= done < work_end }
+    }
+
+    if kept[at] > 0 and interval.is_hard(hard_from) {
+      work_start = min(work_start, at)
+      work_end = at + 1
+    }
+  }
+
+  List.filled_by(drawn.size, at => match drawn[at].role {
+    :easy(minimum) if kept[at] > minimum and not (work_start <= at < work_end) => kept[at] - minimum
+    else => 0
+  })
+}
+
+// Returns the session's length if every easy stretch were trimmed as far as it can be.
+pub fn shortest(drawn: [Interval], kept: [Int], hard_from: Effort) -> Int {
+  require kept.size == drawn.size
+
+  kept.sum() - spare_seconds(drawn, kept, hard_from).sum()
+}
+
+// Trims just enough to fit the slot.
+pub fn trim(
+  drawn: [Interval],
+  kept: [Int],
+  hard_from: Effort,
+  slot: Int,
+  scale: Scale,
+) -> List<Int> {
+  require kept.size == drawn.size, shortest(drawn, kept, hard_from) <= slot
+  claim result.sum() == min(kept.sum(), slot)
+  claim if is_safe(drawn, kept, hard_from) { is_safe(drawn, result, hard_from) }
+
+  cuts = share_out(max(kept.sum() - slot, 0), spare_seconds(drawn, kept, hard_from), scale)
+  trimmed = List.filled_by(kept.size, at => kept[at] - cuts[at])
+  prove every second in 0..drawn.size {
+    every first in 0..second {
+      if are_hard_neighbors(drawn, trimmed, hard_from, first, second) {
+        are_hard_neighbors(drawn, kept, hard_from, first, second)
+          and identical(trimmed[first + 1..second], kept[first + 1..second])
+      }
+    }
+  }
+
+  trimmed
+}
+
+// Splits `excess` in proportion to what each stretch can spare. The shares are whole columns where
+// they can be, which gives round times.
+fn share_out(excess: Int, spares: [Int], scale: Scale) -> List<Int> {
+  require 0 <= excess <= spares.sum(), spares.all(spare => spare >= 0)
+  claim result.sum() == excess and result.size == spares.size
+  claim every at in 0..spares.size { 0 <= result[at] <= spares[at] }
+
+  var shares = List<Int>(), left = excess, spare_left = spares.sum()
+  for at, spare in spares {
+    invariant shares.sum() + left == excess and 0 <= left <= spare_left == spares[at..].sum()
+
+    if left == 0 {
+      shares.push(0)
+    } else {
+      fair = left.mul_div(spare, spare_left, :ceiling) else panic("a share is at most the whole")
+      prove left - fair <= spare_left - spare by {
+        prove spare <= spare_left
+        prove fair * spare_left >= left * spare
+        prove (spare_left - left) * (spare_left - spare) >= 0
+      }
+
+      share = min(fair.round_up(scale), min(spare, left))
+      shares.push(share)
+      left -= share
+    }
+
+    spare_left -= spare
+  }
+
+  shares
+}
