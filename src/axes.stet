@@ -6,10 +6,10 @@
 //        +---------+---------+
 //        0         5:00      10:00
 import ./source { Line }
-import ./units { Effort, Seconds }
+import ./units { Effort, Length }
 
 // The seconds that one column stands for.
-pub type Scale = Seconds where it > 0
+pub type Scale = Length
 
 pub fn is_time_axis(line: Line) -> Bool { line.text.trim_start().starts_with("+") }
 

@@ -6,14 +6,14 @@
 //   e = easy min 1m
 import unicode
 import ./source { Line }
-import ./units { Effort, Seconds }
+import ./units { Effort, Length, Seconds }
 import ./workout { Interval, Role }
 
 pub type Label {
   line: Line,
   name: Text = "",
   role: Role = :ordinary,
-  seconds: Seconds? = none,
+  seconds: Length? = none,
   efforts: (Effort, Effort)? = none,
 }
 
@@ -110,7 +110,7 @@ fn read_label(line: Line, meaning: Str) -> Label {
   label
 }
 
-fn read_time(line: Line, word: Str) -> Seconds {
+fn read_time(line: Line, word: Str) -> Length {
   if units.parse_time(word) is some(seconds) and seconds > 0 { return seconds }
   fail line.mistake("expected a time such as 45s or 2:30, not '{word}'")
 }

@@ -3,7 +3,7 @@ import ./axes
 import ./labels { Label }
 import ./silhouette { Block, Column }
 import ./source { Line, Mistake }
-import ./units { Effort, Seconds }
+import ./units { Effort, Length }
 import ./workout { Interval, Workout }
 
 // A file's lines, sorted by what they're for.
@@ -58,7 +58,7 @@ pub fn read_workout(file: Str) -> Workout {
 }
 
 fn measure(block: Block, session: Workout, axis: Line) -> Interval {
-  seconds = Seconds.of(block.width * session.scale) else fail axis.mistake("a block is too long")
+  seconds = Length.of(block.width * session.scale) else fail axis.mistake("a block is too long")
   Interval { seconds, from: session.levels[block.from], to: session.levels[block.to] }
 }
 

@@ -5,6 +5,8 @@ pub const max_seconds = 1_000_000_000
 pub type Seconds = Int where 0 <= it <= max_seconds
 pub type Effort = Int where 0 <= it <= 1_000_000  // In percent of a client's baseline.
 
+pub type Length = Seconds where it > 0
+
 const time_units: List<(Ascii, Int)> = [('h', 3600), ('m', 60), ('s', 1)]
 
 // Reads a time such as 45s, 5m, 1h30m, 2:30 or 1:05:00. Only 0 can go without a unit.

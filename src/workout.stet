@@ -1,6 +1,6 @@
 // A workout as timed intervals.
 import ./axes { Scale }
-import ./units { Effort, Seconds }
+import ./units { Effort, Length, Seconds }
 
 pub const default_title = "Workout"
 pub const default_hard_from: Effort = 80
@@ -13,7 +13,7 @@ pub type Role =
 
 // A ramp goes evenly from one effort to another. A level interval has the same effort for both.
 pub data Interval {
-  seconds: Seconds,
+  seconds: Length,
   from: Effort,
   to: Effort,
   name: Text = "",
