@@ -1,0 +1,71 @@
+import ./drawing
+import ./reading
+import ./samples { Parts }
+
+fn fitted(letters: Str, slot: Length) -> Text {
+  samples.letters(fit(samples.session(letters), slot).intervals)
+}
+
+test "easy stretches are trimmed before any round goes" {
+  expect fitted("weSrSrSfw", 9999) == "weSrSrSfw"
+  expect fitted("weSrSrSfw", 1310) == "weSrSrSfw"
+  expect fitted("weSrSrSfw", 1309) == "we299SrSrSfw"
+  expect fitted("weSrSrSfw", 910) == "wSrSrSf100w"
+}
+
+test "the time that a round frees goes back to the easy stretches" {
+  expect fitted("weSrSrSfw", 909) == "we60SrSf129w"
+}
+
+test "a slot that's too short is refused, with the shortest that works" {
+  expect fitted("weSrSrSfw", 730) == "wSf100w"
+  expect fitted("weSrSrSfw", 729) fails DoesNotFit { shortest: 730 }
+  expect fitted("SeT", 569) fails DoesNotFit { shortest: 570 }
+}
+
+test "a session with nothing hard can be trimmed anywhere" { expect fitted("eme", 121) == "me1" }
+
+test "changes are listed by their times in the drawing" {
+  expect fit(samples.session("eSrSrSbSrSrSbSrSrSf"), 520).changes == [
+    "at 0:00, 5:00 easy stretch left out",
+    "at 5:00, 3 sets cut to 2",
+    "at 5:00, 3 reps cut to 2 each time",
+    "at 21:30, 3:20 easy stretch trimmed to 1:40",
+  ]
+}
+
+// Lists each stretch from one hard interval through the next.
+fn recoveries(intervals: [Interval]) -> List<[Interval]> {
+  hard = List
+    .filled_by(intervals.size, at => at)
+    .filter(at => intervals[at].from >= 80 or intervals[at].to >= 80)
+  List.filled_by(max(hard.size - 1, 0), at => intervals[hard[at]..hard[at + 1] + 1])
+}
+
+type Percent = Int where 1 <= it <= 100
+
+// This looks only at the skyline that the coach gets, and uses nothing from the safety module.
+test "the new skyline fits, and does no harm" (parts: Parts, percent: Percent) {
+  session = samples.session("e{samples.spell(parts)}f")
+  drawn = session.intervals
+  var slot: Length = total_seconds(drawn) * percent / 100
+  short = fit(session, slot) catch DoesNotFit { shortest } {
+    expect shortest > slot
+    slot = shortest
+    fit(session, slot)
+  }
+
+  found =
+    reading.read_workout(drawing.draw(Workout { ..session, intervals: short.intervals })).intervals
+  expect found == short.intervals and total_seconds(found) <= slot
+  expect found.filter(it => it.role is :locked) == drawn.filter(it => it.role is :locked)
+  for recovery in recoveries(found) { expect recoveries(drawn).has(recovery) }
+  for interval in found {
+    if interval.role is :easy(minimum) { expect interval.seconds >= minimum }
+    if not drawn.has(interval) { expect total_seconds(found) == slot }
+  }
+
+  // No kind of hard work disappears, and nothing changes in a session that already fits.
+  expect drawn.all(interval => interval.peak() < 80 or found.has(interval))
+  expect fit(session, total_seconds(drawn)).intervals == drawn
+}
