@@ -3,14 +3,19 @@ import cli
 import io
 import system
 import ./clients { Client }
+import ./drawing
+import ./fitting { DoesNotFit }
 import ./instructions
 import ./reading
 import ./repeats
 import ./source { Mistake }
+import ./units { Length, clock }
+import ./workout { Workout }
 
 // Reads workouts that are drawn as skylines. A FILE of - is standard input.
 type Command =
   | steps(file: cli.FileOrDash, StepsOptions)  // write the workout out as instructions
+  | fit(file: cli.FileOrDash, slot: Text)  // shorten it to a time such as 30m, and draw it again
 
 data StepsOptions {
   clients: cli.FileOrDash?,  // give each client in this file their own targets
@@ -22,6 +27,7 @@ StepsOptions is cli.Cli { clients as "-c --clients FILE", only as "--only NAME" 
 Command is cli.Cli
 
 table Problem | exit_code: u8 {
+  too_long    | 1
   bad_input   | 2
   lost_output | 3
 }
@@ -69,9 +75,33 @@ fn choose_readers(options: StepsOptions) -> List<Client?> {
   [client]
 }
 
+// The output is itself a skyline file, with what changed in its comments.
+fn fit(file: cli.FileOrDash, slot_text: Str) -> Text {
+  slot = Length.of(units.parse_time(slot_text) else 0)
+    else fail bad_input("expected a slot such as 30m, 1h15m or 22:30, not '{slot_text}'")
+
+  session = load(file, reading.read_workout)
+  fitted = fitting.fit(session, slot) catch DoesNotFit { shortest } {
+    message = "this can't fit in {clock(slot)}: the shortest it can safely go is {clock(shortest)}"
+    fail Failure { problem: :too_long, message }
+  }
+
+  before = clock(workout.total_seconds(session.intervals))
+  after = clock(workout.total_seconds(fitted.intervals))
+  summary = if fitted.changes.is_empty() {
+    "// At {before}, this already fits in {clock(slot)}.\n"
+  } else {
+    "// Shortened from {before} to {after}, to fit in {clock(slot)}. In the original:\n"
+  }
+
+  changes = fitted.changes.map(change => "//   {change}\n").join("")
+  summary + changes + drawing.draw(Workout { ..session, intervals: fitted.intervals })
+}
+
 fn run(command: Command) {
   output = match command {
     :steps(file, options) => steps(file, options)
+    :fit(file, slot) => fit(file, slot)
   }
 
   io.with_stdout(print => print(output)) catch e {

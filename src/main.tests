@@ -92,6 +92,48 @@ test "one client can be picked" with scenarios {
   })
 }
 
+test "a shortened skyline says what changed, and can be read as steps" with scenarios {
+  changes = `
+    // Shortened from 36:00 to 25:00, to fit in 25:00. In the original:
+    //   at 5:00, 3:00 spin trimmed to 1:00
+    //   at 8:00, 4 reps cut to 3 each time
+    //   at 27:00, 6:00 ride home trimmed to 1:00
+    title: Tuesday sprints
+    `
+  expected = printed(`
+    Tuesday sprints, 25:00
+      3:00 ramp from 40% to 70% - warm-up [locked]
+      2:00 at 70% - warm-up [locked]
+      1:00 at 55% - spin [easy]
+      3 sets of:
+        3 reps of:
+          0:20 at 150% - sprint
+          between reps: 1:00 at 40%
+        between sets: 3:00 at 40%
+      1:00 at 55% - ride home [easy]
+      3:00 ramp from 55% to 25% - cool-down [locked]
+    `)
+  with_tool(() => {
+    short = run_command("fit sprints 25m")
+    expect short.exit_code == 0 and short.stdout.starts_with(changes)
+    expect run_command("steps -", input: short.stdout) == expected
+  })
+}
+
+test "a slot that's long enough, too short or not a time" with scenarios {
+  with_tool(() => {
+    same = run_command("fit sprints 1h").stdout
+    expect same.starts_with("// At 36:00, this already fits in 1:00:00.\n")
+    expect run_command("steps -", input: same) == run_command("steps sprints")
+    expect run_command("fit sprints 9:19")
+      == refused(1, "this can't fit in 9:19: the shortest it can safely go is 9:20")
+    for slot in ["0", "30"] {
+      expect run_command("fit sprints {slot}")
+        == refused(2, "expected a slot such as 30m, 1h15m or 22:30, not '{slot}'")
+    }
+  })
+}
+
 test "input that can't be read is reported with its place" with scenarios {
   with_tool(() => {
     expect run_command("steps x") == refused(2, `"x": no such file or folder`)
