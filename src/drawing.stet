@@ -33,7 +33,7 @@ pub fn draw(session: Workout) -> Text {
   }
 
   lines.append(draw_time_axis(corner, columns.size, scale))
-  lines.append(draw_labels(corner, shapes))
+  lines.append(draw_labels(session, corner, shapes))
   lines.map(line => "{line.trim_end()}\n").join("")
 }
 
@@ -131,7 +131,7 @@ fn draw_time_axis(corner: Size, width: Size, scale: Scale) -> List<Text> {
 }
 
 // Returns the line of letters and the legend, or nothing if no shape has a label.
-fn draw_labels(corner: Size, shapes: [Shape]) -> List<Text> {
+fn draw_labels(session: Workout, corner: Size, shapes: [Shape]) -> List<Text> {
   var letters = " ".repeat(corner + 1), legend = List<Text>()
   var keys = Map<(Text, Bool), Char>(), taken = Set<Char>(), is_alternate = false
   for at, shape in shapes {
@@ -147,7 +147,10 @@ fn draw_labels(corner: Size, shapes: [Shape]) -> List<Text> {
       is_alternate = not is_alternate
     }
 
-    key = keys.get_or_insert_by((label, is_alternate), () => free_key(label, taken))
+    key = keys.get_or_insert_by((label, is_alternate), () => {
+      original_key(session, session.intervals[at], taken) else new_key(session, label, taken)
+    })
+
     if taken.add(key) { legend.push("{key} = {label}") }
     letters += "{key}".repeat(shape.columns.size)
   }
@@ -155,15 +158,34 @@ fn draw_labels(corner: Size, shapes: [Shape]) -> List<Text> {
   if legend.is_empty() { [] } else { [letters, ""] + legend }
 }
 
+// Returns the letter that the coach gave to this interval, or to the one that it was trimmed from.
+fn original_key(session: Workout, interval: Interval, taken: Set<Char>) -> Char? {
+  var similar: Char? = none
+  for key, original in session.letters {
+    if taken.has(key) or original.name != interval.name or original.role != interval.role {
+      continue
+    }
+
+    if original == interval { return key }
+    if similar is none { similar = key }
+  }
+
+  similar
+}
+
 // Prefers a letter of the label itself, such as w for a warm-up.
-fn free_key(label: Str, taken: Set<Char>) -> Char {
+fn new_key(session: Workout, label: Str, taken: Set<Char>) -> Char {
   for key in "{label.lower_ascii()}abcdefghijklmnopqrstuvwxyz".chars {
-    if key is 'a'..='z' and not taken.has(key) { return key }
+    if key is 'a'..='z' and is_free(key, session, taken) { return key }
   }
 
   for code in u32('A')..=0x10ffff {
-    if Char.of(code) is some(key) and unicode.is_letter(key) and not taken.has(key) { return key }
+    if Char.of(code) is some(key) and is_free(key, session, taken) { return key }
   }
 
   panic("a workout has fewer labels than Unicode has letters")
+}
+
+fn is_free(key: Char, session: Workout, taken: Set<Char>) -> Bool {
+  unicode.is_letter(key) and not taken.has(key) and not session.letters.has(key)
 }

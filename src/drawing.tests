@@ -27,6 +27,27 @@ test "a workout is drawn to the coach's scale" {
     `
 }
 
+test "the coach's own letters are kept, even for a trimmed stretch" {
+  drawn = `
+    title: Letters
+
+    90% |    #
+    50% |#########
+        +---------+
+        0         5:00
+         sssse7777
+
+    s = easy
+    e = "sprint"
+    7 = "spin" easy
+    `
+  var session = reading.read_workout(drawn)
+  expect draw(session) == "{drawn}\n"
+
+  session.intervals[2].seconds = 50
+  expect draw(session).ends_with("sssse7\n\ns = easy\ne = \"sprint\"\n7 = \"spin\" 0:50 easy\n")
+}
+
 test "repeating workouts read back" (parts: Parts) {
   expect_reads_back(samples.session(samples.spell(parts) + each("S", "z")))
 }

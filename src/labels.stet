@@ -10,6 +10,7 @@ import ./units { Effort, Length, Seconds }
 import ./workout { Interval, Role }
 
 pub type Label {
+  pub readonly key: Char,
   line: Line,
   name: Text = "",
   role: Role = :ordinary,
@@ -68,21 +69,21 @@ fn read_legend(lines: [Line]) -> Map<Char, Label> {
     }
 
     if labels.has(key) { fail line.mistake("{key} is defined twice") }
-    labels[key] = read_label(line, meaning)
+    labels[key] = read_label(key, line, meaning)
   }
 
   labels
 }
 
 // A name has to be in quotes, so that a misspelled `locked` can't pass for one.
-fn read_label(line: Line, meaning: Str) -> Label {
+fn read_label(key: Char, line: Line, meaning: Str) -> Label {
   (name, rest) = match meaning.split('"').list() {
     [all] => ("", "{all}")
     [before, name, after] => ("{name}", "{before} {after}")
     else => fail line.mistake("a label can have one name, in double quotes")
   }
 
-  var label = Label { line, name }, minimum: Seconds? = none
+  var label = Label { key, line, name }, minimum: Seconds? = none
   var words = rest.split_in(separators).filter(word => not word.is_empty()).reversed()
   while words.pop() is some(word) {
     if word is "locked" | "easy" {

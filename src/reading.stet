@@ -40,7 +40,11 @@ pub fn read_workout(file: Str) -> Workout {
   for span in spans {
     blocks = silhouette.blocks(columns[span.start..span.end])
     var intervals = blocks.map(block => measure(block, session, page.axis))
-    if span.label is some(label) { label.apply(edit intervals, session.hard_from) }
+    if span.label is some(label) {
+      label.apply(edit intervals, session.hard_from)
+      session.letters[label.key] = intervals[0]
+    }
+
     session.intervals.append(intervals)
   }
 

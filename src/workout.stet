@@ -36,7 +36,8 @@ pub data Workout {
   // How the coach drew it.
   width: Size,
   scale: Scale,
-  levels: List<Effort>,  // The efforts on the axis, going upward from 0%.
+  levels: List<Effort>,                  // The efforts on the axis, going upward from 0%.
+  letters: Map<Char, Interval> = Map(),  // An interval that each letter stands under.
 }
 
 pub fn total_seconds(intervals: [Interval]) -> Int {
