@@ -1,6 +1,7 @@
 // Refits a session to a shorter slot.
 import ./repeats
-import ./safety { is_allowed, is_safe }
+import ./remains { is_cut_from, locked_ones, shorten, shortened }
+import ./safety { is_safe }
 import ./thinning { Site, Thinned }
 import ./trimming
 import ./units { Length, clock }
@@ -38,46 +39,6 @@ pub fn fit(session: Workout, slot: Length) -> Fitted {
   kept = trimming.trim(intervals, thinned.kept, hard_from, slot, session.scale)
   changes = describe_changes(intervals, sites, thinned, kept)
   Fitted { intervals: shorten(intervals, kept), kept, changes }
-}
-
-// The drawn intervals that remain, in order, with nothing changed but their times.
-spec fn shortened(drawn: [Interval], kept: [Int]) -> [Interval] {
-  last = drawn.last() else return []
-  before = shortened(drawn[..drawn.size - 1], kept)
-  seconds = Length.of(kept.get(drawn.size - 1) else 0) else return before
-  before + [Interval { ..last, seconds }]
-}
-
-spec fn locked_ones(intervals: [Interval]) -> [Interval] {
-  intervals.filter(interval => interval.role is :locked)
-}
-
-spec fn is_cut_from(drawn: [Interval], interval: Interval) -> Bool {
-  any original in drawn {
-    interval.from == original.from
-      and interval.to == original.to
-      and interval.seconds <= original.seconds
-  }
-}
-
-fn shorten(drawn: [Interval], kept: [Int]) -> List<Interval> {
-  proved require kept.size == drawn.size
-    and every at in 0..drawn.size { is_allowed(drawn[at], kept[at]) }
-  claim result == shortened(drawn, kept) and total_seconds(result) == kept.sum()
-  claim locked_ones(result) == locked_ones(drawn)
-  claim every interval in result { is_cut_from(drawn, interval) }
-
-  var remaining = List<Interval>()
-  for at, interval in drawn {
-    invariant remaining == shortened(drawn[..at], kept)
-    invariant remaining.sum(done => Int(done.seconds)) == kept[..at].sum()
-    invariant locked_ones(remaining) == locked_ones(drawn[..at])
-    invariant every done in remaining { is_cut_from(drawn, done) }
-
-    if kept[at] > 0 { remaining.push(Interval { ..interval, seconds: kept[at] }) }
-  }
-
-  remaining
 }
 
 // Says what was cut, in the order of the drawing and by its times.

@@ -1,5 +1,6 @@
 // What shortening may do. A shortened session is given as `kept`, which has the seconds that remain
 // of each drawn interval. So there's no way to say that one is added, moved or made harder.
+import ./remains { is_allowed, shorten, shortened }
 import ./units { Effort }
 import ./workout { Interval }
 
@@ -13,15 +14,6 @@ pub spec fn is_safe(drawn: [Interval], kept: [Int], hard_from: Effort) -> Bool {
         }
       }
     }
-}
-
-// A locked interval stays whole, and only an easy one can be trimmed.
-pub spec fn is_allowed(interval: Interval, kept: Int) -> Bool {
-  kept == interval.seconds or match interval.role {
-    :locked => false
-    :ordinary => kept == 0
-    :easy(minimum) => kept == 0 or minimum <= kept < interval.seconds
-  }
 }
 
 pub spec fn remains_hard(drawn: [Interval], kept: [Int], hard_from: Effort, at: Int) -> Bool {
@@ -42,18 +34,31 @@ pub spec fn are_hard_neighbors(
 }
 
 // `gap` is all that was drawn between two hard neighbors. If it has no hard intervals, it stays
-// whole. Otherwise what remains of it makes up for the recovery at each of its ends.
+// whole. Otherwise what remains is one of the recoveries in it, second for second, and makes up for
+// the recovery at each of its ends.
 pub spec fn is_recovered(gap: [Interval], kept: [Int], hard_from: Effort) -> Bool {
   if kept.size != gap.size { return false }
   if has_no_hard(gap, hard_from) {
     return every at in 0..gap.size { kept[at] == gap[at].seconds }
   }
 
+  if not has_recovery(gap, shortened(gap, kept), hard_from) { return false }
+
   every at in 0..gap.size {
     if gap[at].is_hard(hard_from) {
       (if has_no_hard(gap[..at], hard_from) { makes_up_for(gap, kept, gap[..at]) })
         and (if has_no_hard(gap[at + 1..], hard_from) { makes_up_for(gap, kept, gap[at + 1..]) })
     }
+  }
+}
+
+// `recovery` is in `gap`, and reaches from one hard interval, or one end of the gap, to another.
+spec fn has_recovery(gap: [Interval], recovery: [Interval], hard_from: Effort) -> Bool {
+  any start in 0..gap.size - recovery.size + 1 {
+    end = start + recovery.size
+    (start == 0 or gap[start - 1].is_hard(hard_from))
+      and (end == gap.size or gap[end].is_hard(hard_from))
+      and gap[start..end] == recovery
   }
 }
 
@@ -117,7 +122,7 @@ fn allows(interval: Interval, kept: Int) -> Bool {
 }
 
 fn recovers(gap: [Interval], kept: [Int], hard_from: Effort) -> Bool {
-  require kept.size == gap.size
+  proved require kept.size == gap.size and every at in 0..gap.size { is_allowed(gap[at], kept[at]) }
   claim result == is_recovered(gap, kept, hard_from)
 
   first = gap.find_where(interval => interval.is_hard(hard_from)) else {
@@ -129,7 +134,22 @@ fn recovers(gap: [Interval], kept: [Int], hard_from: Effort) -> Bool {
   }
 
   last = gap.find_last_where(interval => interval.is_hard(hard_from)) else panic("one is hard")
-  covers(gap, kept, gap[..first]) and covers(gap, kept, gap[last + 1..])
+  finds_recovery(gap, shorten(gap, kept), hard_from)
+    and covers(gap, kept, gap[..first])
+    and covers(gap, kept, gap[last + 1..])
+}
+
+fn finds_recovery(gap: [Interval], recovery: [Interval], hard_from: Effort) -> Bool {
+  claim result == has_recovery(gap, recovery, hard_from)
+
+  for start in 0..gap.size - recovery.size + 1 {
+    end = start + recovery.size
+    if start > 0 and not gap[start - 1].is_hard(hard_from) { continue }
+    if end < gap.size and not gap[end].is_hard(hard_from) { continue }
+    if gap[start..end] == recovery { return true }
+  }
+
+  false
 }
 
 fn covers(gap: [Interval], kept: [Int], recovery: [Interval]) -> Bool {

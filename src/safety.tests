@@ -34,3 +34,8 @@ test "a round can go if both neighbors keep their recovery" {
 test "a longer but harder recovery doesn't make up for an easier one" {
   expect not passes("SrSmT", "+--++") and not passes("SmSrT", "++--+")
 }
+
+test "a break isn't cut once the hard intervals on both sides of it have gone" {
+  expect passes("SSbbSS", "+-++-+")
+  expect not passes("SSbbSS", each("+-+--+", "+-+/-+"))
+}

@@ -32,6 +32,7 @@ test "a round that's locked, or that's part of a recovery, stays" {
 }
 
 test "a long break isn't removed along with a round" {
+  expect thinned("SSbbSrSTSrS", 1) == "SbbSTS"
   expect thinned("TrSbSrT", 1) == "TrSbSrT"
   expect thinned("TrSbSbU", 1) == "TrSbU"
   expect thinned("TbSbSrU", 1) == "TbSrU"
