@@ -5,9 +5,9 @@
 - **What is hard?** The spec doesn't say. Here it's an interval that reaches 80% of baseline,
   unless the drawing sets another level. The default is low on purpose, as it protects more.
 - **What is the recovery between two hard intervals once those between them are gone?** Here it's one
-  of the recoveries that were drawn between them, whole. It also has to be as long and as easy as
-  both the one drawn after the first and the one drawn before the second. A round that can't go
-  without breaking that stays.
+  that was drawn there between two intervals just like them, and it's whole. It also has to be as
+  long and as easy as both the one drawn after the first and the one drawn before the second. A
+  round that can't go without breaking that stays.
 - **May a stretch that's marked easy be trimmed between two hard intervals?** Here it may not, since
   it's their recovery. So only easy stretches before the first and after the last are trimmed.
 - **Does "never raises the effort" cover the session's average?** Here it doesn't, since trimming

@@ -1,5 +1,4 @@
 // Refits a session to a shorter slot.
-import ./repeats
 import ./remains { is_cut_from, locked_ones, shorten, shortened }
 import ./safety { is_safe }
 import ./thinning { Site, Thinned }
@@ -31,7 +30,7 @@ pub fn fit(session: Workout, slot: Length) -> Fitted {
   }
 
   (intervals, hard_from) = (session.intervals, session.hard_from)
-  sites = thinning.find_sites(repeats.fold(intervals, hard_from))
+  sites = thinning.find_sites(intervals, hard_from)
   thinned = thinning.thin(intervals, hard_from, sites, slot)
   shortest = trimming.shortest(intervals, thinned.kept, hard_from)
   if shortest > slot { fail DoesNotFit { shortest } }

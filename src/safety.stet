@@ -10,7 +10,13 @@ pub spec fn is_safe(drawn: [Interval], kept: [Int], hard_from: Effort) -> Bool {
     and every second in 0..drawn.size {
       every first in 0..second {
         if are_hard_neighbors(drawn, kept, hard_from, first, second) {
-          is_recovered(drawn[first + 1..second], kept[first + 1..second], hard_from)
+          is_recovered(
+            drawn[first],
+            drawn[first + 1..second],
+            drawn[second],
+            kept[first + 1..second],
+            hard_from,
+          )
         }
       }
     }
@@ -33,16 +39,22 @@ pub spec fn are_hard_neighbors(
     and every at in first + 1..second { not remains_hard(drawn, kept, hard_from, at) }
 }
 
-// `gap` is all that was drawn between two hard neighbors. If it has no hard intervals, it stays
-// whole. Otherwise what remains is one of the recoveries in it, second for second, and makes up for
-// the recovery at each of its ends.
-pub spec fn is_recovered(gap: [Interval], kept: [Int], hard_from: Effort) -> Bool {
+// `gap` is all that was drawn between the hard neighbors `before` and `after`. If it has no hard
+// intervals, it stays whole. Otherwise what remains is one of the recoveries in it, second for
+// second, and makes up for the recovery at each of its ends.
+pub spec fn is_recovered(
+  before: Interval,
+  gap: [Interval],
+  after: Interval,
+  kept: [Int],
+  hard_from: Effort,
+) -> Bool {
   if kept.size != gap.size { return false }
   if has_no_hard(gap, hard_from) {
     return every at in 0..gap.size { kept[at] == gap[at].seconds }
   }
 
-  if not has_recovery(gap, shortened(gap, kept), hard_from) { return false }
+  if not has_recovery(before, gap, after, shortened(gap, kept)) { return false }
 
   every at in 0..gap.size {
     if gap[at].is_hard(hard_from) {
@@ -52,12 +64,17 @@ pub spec fn is_recovered(gap: [Interval], kept: [Int], hard_from: Effort) -> Boo
   }
 }
 
-// `recovery` is in `gap`, and reaches from one hard interval, or one end of the gap, to another.
-spec fn has_recovery(gap: [Interval], recovery: [Interval], hard_from: Effort) -> Bool {
+// Somewhere in the gap, `recovery` was drawn between intervals that are just like these two.
+spec fn has_recovery(
+  before: Interval,
+  gap: [Interval],
+  after: Interval,
+  recovery: [Interval],
+) -> Bool {
   any start in 0..gap.size - recovery.size + 1 {
     end = start + recovery.size
-    (start == 0 or gap[start - 1].is_hard(hard_from))
-      and (end == gap.size or gap[end].is_hard(hard_from))
+    (start == 0 or gap[start - 1] == before)
+      and (end == gap.size or gap[end] == after)
       and gap[start..end] == recovery
   }
 }
@@ -70,14 +87,17 @@ spec fn has_no_hard(intervals: [Interval], hard_from: Effort) -> Bool {
 // its efforts. So a longer stretch at 70% doesn't make up for a rest at 40%.
 spec fn makes_up_for(gap: [Interval], kept: [Int], recovery: [Interval]) -> Bool {
   kept.sum() >= recovery.sum(interval => Int(interval.seconds)) and every level in recovery {
-    range_list(0, min(gap.size, kept.size))
-        .sum(at => if gap[at].peak() <= level.peak() { kept[at] } else { 0 })
-      >= recovery.sum(interval => if interval.peak() <= level.peak() {
-        Int(interval.seconds)
-      } else {
-        0
-      })
+    kept_within(gap, kept, level.peak()) >= drawn_within(recovery, level.peak())
   }
+}
+
+spec fn kept_within(gap: [Interval], kept: [Int], ceiling: Effort) -> Int {
+  positions = range_list(0, min(gap.size, kept.size))
+  positions.sum(at => if gap[at].peak() <= ceiling { kept[at] } else { 0 })
+}
+
+spec fn drawn_within(intervals: [Interval], ceiling: Effort) -> Int {
+  intervals.sum(interval => if interval.peak() <= ceiling { Int(interval.seconds) } else { 0 })
 }
 
 pub fn check(drawn: [Interval], kept: [Int], hard_from: Effort) -> Bool {
@@ -95,7 +115,13 @@ pub fn check(drawn: [Interval], kept: [Int], hard_from: Effort) -> Bool {
     invariant every second in 0..at {
       every first in 0..second {
         if are_hard_neighbors(drawn, kept, hard_from, first, second) {
-          is_recovered(drawn[first + 1..second], kept[first + 1..second], hard_from)
+          is_recovered(
+            drawn[first],
+            drawn[first + 1..second],
+            drawn[second],
+            kept[first + 1..second],
+            hard_from,
+          )
         }
       }
     }
@@ -104,7 +130,9 @@ pub fn check(drawn: [Interval], kept: [Int], hard_from: Effort) -> Bool {
     if kept[at] <= 0 or not interval.is_hard(hard_from) { continue }
     if previous is some(last) {
       prove are_hard_neighbors(drawn, kept, hard_from, last, at)
-      if not recovers(drawn[last + 1..at], kept[last + 1..at], hard_from) { return false }
+      if not recovers(drawn[last], drawn[last + 1..at], interval, kept[last + 1..at], hard_from) {
+        return false
+      }
     }
 
     previous = at
@@ -121,9 +149,15 @@ fn allows(interval: Interval, kept: Int) -> Bool {
   kept == 0 and interval.role != :locked
 }
 
-fn recovers(gap: [Interval], kept: [Int], hard_from: Effort) -> Bool {
+fn recovers(
+  before: Interval,
+  gap: [Interval],
+  after: Interval,
+  kept: [Int],
+  hard_from: Effort,
+) -> Bool {
   proved require kept.size == gap.size and every at in 0..gap.size { is_allowed(gap[at], kept[at]) }
-  claim result == is_recovered(gap, kept, hard_from)
+  claim result == is_recovered(before, gap, after, kept, hard_from)
 
   first = gap.find_where(interval => interval.is_hard(hard_from)) else {
     for at, interval in gap {
@@ -134,18 +168,23 @@ fn recovers(gap: [Interval], kept: [Int], hard_from: Effort) -> Bool {
   }
 
   last = gap.find_last_where(interval => interval.is_hard(hard_from)) else panic("one is hard")
-  finds_recovery(gap, shorten(gap, kept), hard_from)
+  finds_recovery(before, gap, after, shorten(gap, kept))
     and covers(gap, kept, gap[..first])
     and covers(gap, kept, gap[last + 1..])
 }
 
-fn finds_recovery(gap: [Interval], recovery: [Interval], hard_from: Effort) -> Bool {
-  claim result == has_recovery(gap, recovery, hard_from)
+fn finds_recovery(
+  before: Interval,
+  gap: [Interval],
+  after: Interval,
+  recovery: [Interval],
+) -> Bool {
+  claim result == has_recovery(before, gap, after, recovery)
 
   for start in 0..gap.size - recovery.size + 1 {
     end = start + recovery.size
-    if start > 0 and not gap[start - 1].is_hard(hard_from) { continue }
-    if end < gap.size and not gap[end].is_hard(hard_from) { continue }
+    if start > 0 and gap[start - 1] != before { continue }
+    if end < gap.size and gap[end] != after { continue }
     if gap[start..end] == recovery { return true }
   }
 
@@ -169,8 +208,7 @@ fn covers(gap: [Interval], kept: [Int], recovery: [Interval]) -> Bool {
 
 fn kept_at_or_below(gap: [Interval], kept: [Int], ceiling: Effort) -> Int {
   require kept.size == gap.size
-  claim result
-    == range_list(0, gap.size).sum(at => if gap[at].peak() <= ceiling { kept[at] } else { 0 })
+  claim result == kept_within(gap, kept, ceiling)
 
   var total = 0
   for at, interval in gap {

@@ -27,7 +27,8 @@ test "the recovery between two hard intervals stays whole, even if it's marked e
 test "a round can go if both neighbors keep their recovery" {
   expect passes("SrSrS", "+--++") and passes("SrSrS", "++--+") and passes("SrSrS", "+----")
   expect not passes("SrSrS", "+---+")
-  expect passes("SrSbT", "+--++") and passes("SbSrT", "++--+")
+  expect passes("SrSbT", "+--++") and passes("SbSrS", "++--+")
+  expect not passes("SbSrT", "++--+")  // That's long enough, but wasn't drawn between S and T.
   expect not passes("SrSbT", "++--+") and not passes("SbSrT", "+--++")
 }
 
@@ -38,4 +39,7 @@ test "a longer but harder recovery doesn't make up for an easier one" {
 test "a break isn't cut once the hard intervals on both sides of it have gone" {
   expect passes("SSbbSS", "+-++-+")
   expect not passes("SSbbSS", each("+-+--+", "+-+/-+"))
+
+  // What's left here is the recovery between T and T, and not the one between S and T.
+  expect not passes("SrSrrrTrrT", "+--++----+")
 }

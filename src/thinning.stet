@@ -22,8 +22,17 @@ pub data Choice { rounds: Int, keeps_first: Bool }
 
 pub data Thinned { choices: List<Choice>, kept: List<Int> }
 
-// Lists the repeats, each before those inside it.
-pub fn find_sites(steps: [Step], starts: [Int] = [0]) -> List<Site> {
+// Lists the repeats that may lose rounds, each before those inside it. One with nothing hard in it
+// is a recovery if it comes between hard intervals, so it's left out.
+pub fn find_sites(drawn: [Interval], hard_from: Effort) -> List<Site> {
+  is_hard = drawn.map(interval => interval.is_hard(hard_from))
+  all_sites(repeats.fold(drawn, hard_from), [0]).filter(site => {
+    is_hard[site.starts[0]..site.starts[0] + site.body].has(true)
+      or site.starts.all(start => not (is_hard[..start].has(true) and is_hard[start..].has(true)))
+  })
+}
+
+fn all_sites(steps: [Step], starts: [Int]) -> List<Site> {
   var sites = List<Site>(), offset = 0
   for step in steps {
     if step is :repeat(repeat) {
@@ -32,7 +41,7 @@ pub fn find_sites(steps: [Step], starts: [Int] = [0]) -> List<Site> {
       own = starts.map(start => start + offset)
       rounds = own.flat_map(start => List.filled_by(repeat.rounds, round => start + round * period))
       sites.push(Site { noun: repeat.noun(), rounds: repeat.rounds, starts: own, body, period })
-      sites.append(find_sites(repeat.body, rounds))
+      sites.append(all_sites(repeat.body, rounds))
     }
 
     offset += size(step)

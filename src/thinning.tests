@@ -3,7 +3,7 @@ import ./samples
 // Returns the letters that remain. Those that are easy haven't been trimmed yet.
 fn thinned(letters: Str, slot: Int) -> Text {
   drawn = samples.intervals(letters)
-  plan = thin(drawn, 80, find_sites(repeats.fold(drawn, 80)), slot)
+  plan = thin(drawn, 80, find_sites(drawn, 80), slot)
   var remaining = ""
   for at, letter in letters.char_list() {
     if plan.kept[at] > 0 { remaining.push_char(letter) }
@@ -33,6 +33,8 @@ test "a round that's locked, or that's part of a recovery, stays" {
 
 test "a long break isn't removed along with a round" {
   expect thinned("SSbbSrSTSrS", 1) == "SbbSTS"
+  expect thinned("rSrSrrrTrrTS", 1) == "rSrrrTS"
+  expect thinned("SbSbSbbbbbSbS", 1) == "SbbbbbS"
   expect thinned("TrSbSrT", 1) == "TrSbSrT"
   expect thinned("TrSbSbU", 1) == "TrSbU"
   expect thinned("TbSbSrU", 1) == "TbSrU"
