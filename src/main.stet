@@ -82,7 +82,8 @@ fn fit(file: cli.FileOrDash, slot_text: Str) -> Text {
 
   session = load(file, reading.read_workout)
   fitted = fitting.fit(session, slot) catch DoesNotFit { shortest } {
-    message = "this can't fit in {clock(slot)}: the shortest it can safely go is {clock(shortest)}"
+    message =
+      "this can't fit in {clock(slot)}: the shortest safe version found is {clock(shortest)}"
     fail Failure { problem: :too_long, message }
   }
 

@@ -126,7 +126,7 @@ test "a slot that's long enough, too short or not a time" with scenarios {
     expect same.starts_with("// At 36:00, this already fits in 1:00:00.\n")
     expect run_command("steps -", input: same) == run_command("steps sprints")
     expect run_command("fit sprints 9:19")
-      == refused(1, "this can't fit in 9:19: the shortest it can safely go is 9:20")
+      == refused(1, "this can't fit in 9:19: the shortest safe version found is 9:20")
     for slot in ["0", "30"] {
       expect run_command("fit sprints {slot}")
         == refused(2, "expected a slot such as 30m, 1h15m or 22:30, not '{slot}'")

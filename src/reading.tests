@@ -1,3 +1,6 @@
+import ./drawing
+import ./fitting { DoesNotFit }
+
 const steady = `
   title: Steady | 1: base
   // The gap is a rest.
@@ -97,4 +100,49 @@ test "a label that can't be read is refused" {
   expect refusal("ccr", "ccx").starts_with(":6:18: say what x means")
   expect refusal(" wwww", "wwwww").contains("left of the skyline")
   expect refusal("hard: 95%", "hard: 95").starts_with(":1:")
+}
+
+type Height = Int where 0 <= it <= 4
+
+test "every second of a drawing has its column's effort" (heights: List<Height>, last: Height) {
+  all = heights + [max(last, 1)]
+  var file = ""
+  for row in reverse 1..=4 {
+    file += "{row * 20}% |{all.map(height => if height >= row { "#" } else { " " }).join("")}\n"
+  }
+
+  found = read_workout("{file}    +-+\n    0 6s").intervals
+  expect found.flat_map(
+    interval => List.filled(interval.seconds, (Int(interval.from), Int(interval.to)))
+  ) == all.flat_map(height => List.filled(3, (height * 20, height * 20)))
+}
+
+const example: [u8] = embed "../examples/sprints.sky"
+const stray_marks = " \n#/\\|+-:=\"%09swé\t".char_list()
+
+type Position = Int where 0 <= it < 2000
+type Damage = overwrite(Position, u8) | insert(Position, u8) | delete(Position) | cut(Position)
+
+test "a damaged file is refused, or else is refitted and drawn exactly" (
+  first: Damage,
+  second: Damage?,
+  use_labeled: Bool,
+  minutes: u8,
+) {
+  var chars = if use_labeled { labeled.char_list() } else { example.utf8_lossy().char_list() }
+  for damage in [some(first), second].filter_map(damage => damage) {
+    if chars.is_empty() { break }
+
+    match damage {
+      :overwrite(at, mark) => chars[at % chars.size] = stray_marks[mark % stray_marks.size]
+      :insert(at, mark) => chars.insert(at % chars.size, stray_marks[mark % stray_marks.size])
+      :delete(at) => _ = chars.remove(at % chars.size)
+      :cut(at) => chars.truncate(at % chars.size)
+    }
+  }
+
+  session = read_workout(chars.map(c => "{c}").join("")) catch Mistake(_) { return }
+  short = fitting.fit(session, Int(minutes) * 60 + 1) catch DoesNotFit(_) { return }
+  redrawn = drawing.draw(Workout { ..session, intervals: short.intervals })
+  expect read_workout(redrawn).intervals == short.intervals
 }

@@ -69,7 +69,9 @@ pub fn thin(drawn: [Interval], hard_from: Effort, sites: [Site], slot: Int) -> T
   while trimming.shortest(drawn, plan.kept, hard_from) > slot {
     invariant is_safe(drawn, plan.kept, hard_from)
 
-    plan = adjust(drawn, hard_from, sites, plan.choices, -1, _ => true) else return plan
+    plan = adjust(drawn, hard_from, sites, plan.choices, -1, _ => true)
+      else collapse(drawn, hard_from, sites, plan.choices)
+      else return plan
   }
 
   // The last cut may have been a large one, which leaves room to undo some smaller ones.
@@ -111,6 +113,30 @@ fn adjust(
       if safety.check(drawn, kept, hard_from) and accepts(kept) {
         return Thinned { choices: changed, kept }
       }
+    }
+  }
+
+  none
+}
+
+// Cuts a repeat and all those inside it to one round. That can be safe when no single cut is, as
+// when the rests between reps and between sets can't make up for each other.
+fn collapse(drawn: [Interval], hard_from: Effort, sites: [Site], choices: [Choice]) -> Thinned? {
+  claim if result is some(plan) { is_safe(drawn, plan.kept, hard_from) }
+
+  for at, outer in sites {
+    if choices[at].rounds == 1 { continue }
+
+    // The repeats that are nested in one come straight after it in the list.
+    inner_count = sites[at + 1..].count(site => site.starts[0] < outer.starts[0] + outer.body)
+    for keeps_first in [true, false] {
+      var changed = copy choices
+      for edit choice in changed[at..at + 1 + inner_count] {
+        choice = Choice { rounds: 1, keeps_first }
+      }
+
+      kept = remove_rounds(drawn, sites, changed)
+      if safety.check(drawn, kept, hard_from) { return Thinned { choices: changed, kept } }
     }
   }
 

@@ -39,3 +39,40 @@ test "a long break isn't removed along with a round" {
   expect thinned("TrSbSbU", 1) == "TrSbU"
   expect thinned("TbSbSrU", 1) == "TbSrU"
 }
+
+test "cuts that are only safe together are made together" {
+  expect thinned("TSrSmSrSrU", 1) == "TSrU"
+  expect thinned("SSrSmSrSrTr", 1) == "SSrTr"
+  expect thinned("SSTSTSrSTSTSS", 1) == "SSTSS"
+  expect thinned("TrSrSbSrSrU", 1) == "TrSrU"
+}
+
+// Returns the least time that any safe choice of rounds leaves, by trying them all.
+fn least_possible(drawn: [Interval], sites: [Site], chosen: [Choice]) -> Int? {
+  site = sites.get(chosen.size) else {
+    kept = remove_rounds(drawn, sites, chosen)
+    return if safety.check(drawn, kept, 80) { trimming.shortest(drawn, kept, 80) } else { none }
+  }
+
+  var totals = List<Int>()
+  for rounds in 1..=site.rounds {
+    for keeps_first in [true, false] {
+      if least_possible(drawn, sites, chosen + [Choice { rounds, keeps_first }]) is some(total) {
+        totals.push(total)
+      }
+    }
+  }
+
+  totals.min()
+}
+
+// This isn't promised for several blocks, as the search doesn't try every combination of their
+// cuts.
+test "one block of sets gets as short as any safe choice of rounds could make it" {
+  set = List.filled(each(2, 3), "S").join(each("", "r", "m", "b"))
+  block = List.filled(each(1, 2, 3), set).join(each("r", "m", "b"))
+  drawn = samples.intervals("{each("e", "T", "Tr", "Tb")}{block}{each("e", "U", "rU", "mU", "bU")}")
+  sites = find_sites(drawn, 80)
+  kept = thin(drawn, 80, sites, 0).kept
+  expect least_possible(drawn, sites, []) == trimming.shortest(drawn, kept, 80)
+}

@@ -18,12 +18,37 @@ expect_text() {
   grep -qF -- "$2" "$1" || { echo "expected '$2' in $1, but got: $(cat "$1")"; exit 1; }
 }
 
-printf '50%% |##\n    +-+\n    0 1m\n' > in
-expect_exit 0 "$PROGRAM" steps in
-expect_text out '1:00 at 50%'
+cat > hill.sky <<'END'
+title: Hill
+120% |    # # #
+ 50% |#############
+     +---------+
+     0         5:00
+      wwww     eeee
+
+w = "warm-up" locked
+e = easy
+END
+echo 'Ana: 200 W' > clients.txt
+
+cat > expected <<'END'
+Hill, 3:45, for Ana (100% is 200 W)
+  2:00 at 100 W - warm-up [locked]
+  2 reps of:
+    0:30 at 240 W
+    between reps: 0:30 at 100 W
+  0:15 at 100 W [easy]
+END
+"$PROGRAM" fit hill.sky 3:45 | expect_exit 0 "$PROGRAM" steps - --clients clients.txt
+diff expected out
+
+expect_exit 1 "$PROGRAM" fit hill.sky 2m
+expect_text err 'the shortest safe version found is 2:30'
 
 expect_exit 2 "$PROGRAM" steps missing
 expect_text err 'no such file or folder'
+
+expect_exit 2 "$PROGRAM" steps - --clients - < hill.sky
 
 expect_exit 0 "$PROGRAM" --help
 expect_text out usage
