@@ -1,0 +1,38 @@
+#!/bin/sh
+# Runs the built program on 2,000 intervals that all repeat, which is the slowest kind to fold.
+set -e
+
+awk 'BEGIN {
+  for (set = 0; set < 100; set++) {
+    for (rep = 0; rep < 10; rep++) { top = top "# "; bottom = bottom "##" }
+    top = top "  "; bottom = bottom "##"
+  }
+  print "150% |" top; print " 40% |" bottom; print "     +---------+"; print "     0         5:00"
+}' > large.sky
+awk 'BEGIN { for (n = 1; n <= 1000; n++) print "Client " n ": " n " W" }' > clients.txt
+
+cat > expected <<'END'
+Workout, 18:20:00
+  100 sets of:
+    10 reps of:
+      0:30 at 150%
+      between reps: 0:30 at 40%
+    1:30 at 40%
+END
+"$PROGRAM" steps large.sky > out
+diff expected out
+
+[ "$("$PROGRAM" steps large.sky --flat | wc -l)" -eq 2001 ]
+[ "$("$PROGRAM" steps large.sky --clients clients.txt | grep -c '100 sets of')" -eq 1000 ]
+
+cat > expected <<'END'
+Workout, 5:57:00
+  51 sets of:
+    6 reps of:
+      0:30 at 150%
+      between reps: 0:30 at 40%
+    1:30 at 40%
+END
+"$PROGRAM" fit large.sky 6h > short.sky
+"$PROGRAM" steps short.sky > out
+diff expected out
