@@ -22,3 +22,29 @@
 5. A shortened session fits its slot, or I'm told that it can't.
 6. The new skyline reads back as exactly the shortened session.
 7. A client's targets come from their own baseline, and more effort never gives an easier target.
+
+## Other rules that a user would notice
+
+- The time axis is a scale. A label's exact time replaces its block's width, and what follows moves
+  earlier or later, so the axis can drift from the clock.
+- Slashes that join up are one even ramp, even if they're drawn with a bend. A change of letter
+  starts a new interval, and a slash always spans its whole row.
+- A drawing that could be misread is refused, with its line: a floating mark, a tab, axis times that
+  disagree, a letter under only part of a block, or a label that's unused or has an unknown word.
+- Only `locked` locks. The name "warm-up" doesn't, and any interval may be locked.
+- A stretch can't be both easy and hard. A ramp is hard if either of its ends is.
+- Intervals only fold together if their names and marks match too.
+- Up to three intervals can go between rounds. None may be hard, and each is easier than the round's
+  peak.
+- A nested repeat is cut the same way in every set. Time that's freed by removing a round goes back
+  to the easy stretches, which share a cut in proportion to what each can spare.
+- A repeat with nothing hard in it loses no rounds if it's drawn between hard intervals.
+- A trimmed ramp keeps the efforts at both of its ends.
+- An easy stretch's `min` limits trimming. It can still go along with a round that it's part of.
+- A session that already fits is redrawn unchanged, and is never lengthened.
+- A redrawn skyline keeps the coach's scale, rows and letters, but not their comments. Its scale is
+  made coarser if its time would need more columns than both 120 and the original.
+- A pace is scaled by speed, so 200% takes half the time. A pace has to be written as m:ss.
+- Targets in W, bpm, rpm or spm have the baseline's decimal places. Other units get at least one.
+- Times are whole seconds and efforts are whole percents. So that nothing overflows, a time is at
+  most a billion seconds, an effort a million percent, and a baseline a billion of its last place.
