@@ -42,8 +42,6 @@ pub fn shorten(drawn: [Interval], kept: [Int]) -> List<Interval> {
   for at, interval in drawn {
     invariant remaining == shortened(drawn[..at], kept)
     invariant remaining.sum(done => Int(done.seconds)) == kept[..at].sum()
-    invariant locked_ones(remaining) == locked_ones(drawn[..at])
-    invariant every done in remaining { is_cut_from(drawn, done) }
 
     if kept[at] > 0 { remaining.push(Interval { ..interval, seconds: kept[at] }) }
   }

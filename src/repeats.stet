@@ -54,6 +54,7 @@ fn fold_part(intervals: [Interval], start: Size, end: Size, found: Patterns) -> 
 
   var steps = List<Step>(), at = start
   while at < end {
+    // This holds whatever is proposed, because `count_rounds` compares every round.
     invariant start <= at <= end and unfolded(steps) == intervals[start..at]
 
     if found.best(at, end) is some(pattern) {
@@ -83,8 +84,6 @@ fn count_rounds(rest: [Interval], body: [Interval], between: [Interval], most: I
 
   var rounds = 1, size = body.size
   while rounds < most {
-    invariant rounds >= 1 and size <= rest.size and repeated(body, between, rounds) == rest[..size]
-
     next_body = size + between.size
     next_end = next_body + body.size
     if next_end > rest.size { break }

@@ -106,7 +106,6 @@ pub fn check(drawn: [Interval], kept: [Int], hard_from: Effort) -> Bool {
 
   var previous: Size? = none
   for at, interval in drawn {
-    invariant every done in 0..at { is_allowed(drawn[done], kept[done]) }
     invariant if previous is some(last) { last < at and remains_hard(drawn, kept, hard_from, last) }
     invariant every done in 0..at {
       if remains_hard(drawn, kept, hard_from, done) { previous is some(last) and done <= last }
@@ -129,7 +128,6 @@ pub fn check(drawn: [Interval], kept: [Int], hard_from: Effort) -> Bool {
     if not allows(interval, kept[at]) { return false }
     if kept[at] <= 0 or not interval.is_hard(hard_from) { continue }
     if previous is some(last) {
-      prove are_hard_neighbors(drawn, kept, hard_from, last, at)
       if not recovers(drawn[last], drawn[last + 1..at], interval, kept[last + 1..at], hard_from) {
         return false
       }

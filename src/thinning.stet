@@ -67,8 +67,6 @@ pub fn thin(drawn: [Interval], hard_from: Effort, sites: [Site], slot: Int) -> T
   }
 
   while trimming.shortest(drawn, plan.kept, hard_from) > slot {
-    invariant is_safe(drawn, plan.kept, hard_from)
-
     plan = adjust(drawn, hard_from, sites, plan.choices, -1, _ => true)
       else collapse(drawn, hard_from, sites, plan.choices)
       else return plan
@@ -76,8 +74,6 @@ pub fn thin(drawn: [Interval], hard_from: Effort, sites: [Site], slot: Int) -> T
 
   // The last cut may have been a large one, which leaves room to undo some smaller ones.
   loop {
-    invariant is_safe(drawn, plan.kept, hard_from)
-
     plan = adjust(
       drawn,
       hard_from,

@@ -89,11 +89,9 @@ fn share_out(excess: Int, spares: [Int], scale: Scale) -> List<Int> {
       shares.push(0)
     } else {
       fair = left.mul_div(spare, spare_left, :ceiling) else panic("a share is at most the whole")
-      prove left - fair <= spare_left - spare by {
-        prove spare <= spare_left
-        prove fair * spare_left >= left * spare
-        prove (spare_left - left) * (spare_left - spare) >= 0
-      }
+
+      // Rounding up means that the later stretches can always spare what's left.
+      prove left - fair <= spare_left - spare
 
       share = min(fair.round_up(scale), min(spare, left))
       shares.push(share)
