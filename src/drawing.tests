@@ -72,6 +72,10 @@ test "any intervals read back" (sketches: List<Sketch>, scale: Length) {
   expect_reads_back(Workout { ..samples.session(""), intervals, scale, hard_from: 95 })
 }
 
+test "the hard level reads back, whether it's below the usual one or above" {
+  expect_reads_back(Workout { ..samples.session("SrS"), hard_from: each(0, 79, 80, 81, 1_000_000) })
+}
+
 test "every pair of neighboring shapes reads back" {
   var intervals = List<Interval>()
   for _ in 0..2 {

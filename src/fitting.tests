@@ -1,6 +1,6 @@
 import ./drawing
 import ./reading
-import ./samples { Parts }
+import ./samples { Parts, Percent, recoveries }
 
 fn fitted(letters: Str, slot: Length) -> Text {
   samples.letters(fit(samples.session(letters), slot).intervals)
@@ -34,16 +34,6 @@ test "changes are listed by their times in the drawing" {
   ]
 }
 
-// Lists each stretch from one hard interval through the next.
-fn recoveries(intervals: [Interval]) -> List<[Interval]> {
-  hard = List
-    .filled_by(intervals.size, at => at)
-    .filter(at => intervals[at].from >= 80 or intervals[at].to >= 80)
-  List.filled_by(max(hard.size - 1, 0), at => intervals[hard[at]..hard[at + 1] + 1])
-}
-
-type Percent = Int where 1 <= it <= 100
-
 // This looks only at the skyline that the coach gets, and uses nothing from the safety module.
 test "the new skyline fits, and does no harm" (parts: Parts, percent: Percent) {
   session = samples.session("e{samples.spell(parts)}f")
@@ -59,7 +49,7 @@ test "the new skyline fits, and does no harm" (parts: Parts, percent: Percent) {
     reading.read_workout(drawing.draw(Workout { ..session, intervals: short.intervals })).intervals
   expect found == short.intervals and total_seconds(found) <= slot
   expect found.filter(it => it.role is :locked) == drawn.filter(it => it.role is :locked)
-  for recovery in recoveries(found) { expect recoveries(drawn).has(recovery) }
+  for recovery in recoveries(found, 80) { expect recoveries(drawn, 80).has(recovery) }
   for interval in found {
     if interval.role is :easy(minimum) { expect interval.seconds >= minimum }
     if not drawn.has(interval) { expect total_seconds(found) == slot }

@@ -1,5 +1,6 @@
 // These tests run the real main on a simulated machine.
 import server/scenarios { CommandResult, run_command, start_command }
+import ./samples { Level, Parts, Percent, recoveries }
 
 const hill = `
   title: Hill
@@ -130,6 +131,84 @@ test "a slot that's long enough, too short or not a time" with scenarios {
     for slot in ["0", "30"] {
       expect run_command("fit sprints {slot}")
         == refused(2, "expected a slot such as 30m, 1h15m or 22:30, not '{slot}'")
+    }
+  })
+}
+
+// At the usual level nothing here is hard, so the float could be trimmed like the spin.
+const tempo = `
+  hard: 70%
+  75% |##    ###
+  50% |############
+      +---+
+      0   4:00
+         ffff   sss
+
+  f = "float" easy
+  s = "spin" easy
+  `
+
+test "a drawing's own hard level protects its recoveries, in a second fit too" with scenarios {
+  expected = printed(`
+    Workout, 10:00
+       0:00  2:00 at 75%
+       2:00  4:00 at 50% - float [easy]
+       6:00  3:00 at 75%
+       9:00  1:00 at 50% - spin [easy]
+    `)
+  too_short = refused(1, "this can't fit in 8:59: the shortest safe version found is 9:00")
+  with_tool(() => {
+    short = run_command("fit - 10m", input: tempo).stdout
+    expect run_command("steps - --flat", input: short) == expected
+    expect run_command("fit - 8:59", input: tempo) == too_short
+    expect run_command("fit - 8:59", input: short) == too_short
+    expect run_command("fit - 8:59", input: tempo.replace("70%", "76%")).exit_code == 0
+  })
+}
+
+test "a drawing's own hard level decides what can go between rounds" with scenarios {
+  surges = "99% |# #\n75% |###\n    +-+\n    0 2m\n"
+  with_tool(() => {
+    expect run_command("steps -", input: surges).stdout.contains("between reps: 1:00 at 75%")
+    expect run_command("steps -", input: "hard: 70%\n{surges}")
+      == printed("Workout, 3:00\n  1:00 at 99%\n  1:00 at 75%\n  1:00 at 99%")
+  })
+}
+
+// Fits a skyline to a share of its time, or else to the time that the refusal offers.
+fn refit(skyline: Str, percent: Percent) -> (Text, Int) {
+  slot = max(workout.total_seconds(reading.read_workout(skyline).intervals) * percent / 100, 1)
+  first = run_command("fit - {slot}s", input: skyline)
+  if first.exit_code == 0 { return (first.stdout, slot) }
+
+  offer = first.stderr.words().last() else panic("a refusal has a message")
+  offered = units.parse_time(offer) else panic("a refusal ends with a time")
+  second = run_command("fit - {offer}", input: skyline)
+  expect first.exit_code == 1 and first.stdout == "" and offered > slot and second.exit_code == 0
+  (second.stdout, offered)
+}
+
+test "fitting a skyline twice does no harm, at any hard level" (
+  parts: Parts,
+  level: Level,
+  percents: [Percent; 2],
+) with scenarios {
+  session = samples.session("e{samples.spell(parts)}f")
+  (drawn, hard_from) = (session.intervals, level.hard_from)
+  with_tool(() => {
+    var skyline = "hard: {hard_from}%\n{drawing.draw(session)}"
+    for percent in percents {
+      (short, slot) = refit(skyline, percent)
+      found = reading.read_workout(short)
+      expect found.hard_from == hard_from and workout.total_seconds(found.intervals) <= slot
+      expect found.intervals.filter(it => it.role is :locked)
+        == drawn.filter(it => it.role is :locked)
+      expect drawn.all(interval => interval.peak() < hard_from or found.intervals.has(interval))
+      for recovery in recoveries(found.intervals, hard_from) {
+        expect recoveries(drawn, hard_from).has(recovery)
+      }
+
+      skyline = short
     }
   })
 }

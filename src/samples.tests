@@ -1,4 +1,5 @@
 // Small workouts for tests, written with one letter for each interval. Capitals are hard.
+import ./units { Effort }
 import ./workout { Interval, Workout }
 
 const kinds: List<(Char, Interval)> = [
@@ -42,6 +43,26 @@ pub fn session(letters: Str) -> Workout {
     scale: 30,
     levels: [0, 40, 60, 100, 150],
   }
+}
+
+// Lists each stretch from one hard interval through the next.
+pub fn recoveries(found: [Interval], hard_from: Int) -> List<[Interval]> {
+  hard = List
+    .filled_by(found.size, at => at)
+    .filter(at => found[at].from >= hard_from or found[at].to >= hard_from)
+  List.filled_by(max(hard.size - 1, 0), at => found[hard[at]..hard[at + 1] + 1])
+}
+
+pub type Percent = Int where 1 <= it <= 100
+
+// These are on both sides of the default, and at or just above the efforts of m, T and S.
+pub table Level | hard_from: Effort {
+  at_m          | 70
+  above_m       | 71
+  usual         | 80
+  at_t          | 100
+  above_t       | 101
+  above_s       | 151
 }
 
 // Random intervals seldom repeat, so generated tests build their workouts from these.
