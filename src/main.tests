@@ -1,5 +1,5 @@
 // These tests run the real main on a simulated machine.
-import server/scenarios { CommandResult, run_command, start_command }
+import server/scenarios { CommandResult, run_command, start_command, write_file }
 import ./samples { Level, Parts, Percent, recoveries }
 
 const hill = `
@@ -78,6 +78,87 @@ test "each client gets a copy with their own targets" with scenarios {
     `)
   with_tool(() => {
     expect run_command("steps hill -c -", input: "Ana: 250 W\nBen: 4:30 /km") == expected
+  })
+}
+
+test "a flat list has each client's own targets too" with scenarios {
+  with_tool(() => {
+    lines = run_command("steps hill -c clients --flat").stdout.lines().map(line => "{line}")
+    expect lines.filter(line => line.starts_with("  2:00"))
+      == ["  2:00  0:30 at 225 W", "  2:00  0:30 at 5:00 /km", "  2:00  0:30 at 151 bpm"]
+  })
+}
+
+type Amount = Int where 60 <= it <= 600
+type Sport = bike | treadmill | run
+data Athlete { sport: Sport, amount: Amount, max: Amount? }
+type Squad = List<Athlete> where 1 <= it.size <= 3
+
+// These work out what a client should read, and use nothing from the targets module.
+fn Athlete.number(self, amount: Int) -> Text {
+  match @sport {
+    :bike => "{amount}"
+    :treadmill => "{amount / 10}.{amount % 10}"
+    :run => "{amount / 60}:{amount % 60 / 10}{amount % 10}"
+  }
+}
+
+fn Athlete.unit(self) -> Str {
+  match @sport {
+    :bike => "W"
+    :treadmill => "km/h"
+    :run => "/km"
+  }
+}
+
+fn Athlete.baseline(self) -> Text { "{@number(@amount)} {@unit()}" }
+
+fn Athlete.target(self, percent: Int) -> Text {
+  exact = if @sport is :run {
+    F64(@amount * 100) / F64(percent)
+  } else {
+    F64(@amount * percent) / 100.0
+  }
+
+  nearest = exact.round().to_int() else panic("a target is small")
+  if @max is some(most) and if @sport is :run { nearest < most } else { nearest > most } {
+    return "{@number(most)} {@unit()} max"
+  }
+
+  "{@number(nearest)} {@unit()}"
+}
+
+// Turns the coach's copy into this client's.
+fn Athlete.own_copy(self, name: Str, coach_copy: Str) -> Text {
+  (heading, some(body)) = coach_copy.cut('\n') else panic("a copy has a heading")
+  words = body.replace("\n", " \n").split(' ').map(word => {
+    if word.strip_suffix("%")?.to_int() is some(percent) { @target(percent) } else { "{word}" }
+  })
+
+  "{heading}, for {name} (100% is {@baseline()})\n{words.join(" ").replace(" \n", "\n")}"
+}
+
+test "every copy is the coach's, with that client's own targets" (squad: Squad, parts: Parts)
+    with scenarios {
+  var list = ""
+  for at, athlete in squad {
+    limit = if athlete.max is some(most) { ", max {athlete.number(most)}" } else { "" }
+    list += "C{at}: {athlete.baseline()}{limit}\n"
+  }
+
+  skyline = drawing.draw(samples.session("w{samples.spell(parts)}"))
+  with_tool(() => {
+    write_file("skyline", skyline)
+    for command in ["steps skyline", "steps skyline --flat"] {
+      coach_copy = run_command(command).stdout
+      copies = List.filled_by(squad.size, at => squad[at].own_copy("C{at}", coach_copy))
+      expect run_command("{command} -c -", input: list)
+        == CommandResult { stdout: copies.join("\n") }
+      for at, own in copies {
+        expect run_command("{command} -c - --only C{at}", input: list)
+          == CommandResult { stdout: own }
+      }
+    }
   })
 }
 
