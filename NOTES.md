@@ -12,6 +12,9 @@
   it's their recovery. So only easy stretches before the first and after the last are trimmed.
 - **Does "never raises the effort" cover the session's average?** Here it doesn't, since trimming
   any easy stretch raises that. It covers each interval and each recovery.
+- **Which units may a baseline have?** The spec doesn't list them. Here a word that the program
+  doesn't know, such as `level`, is accepted, and more of it is taken to be harder. That would be
+  backward for a word that means a time, such as one in another language with no `/` after it.
 
 ## Rules that must always hold
 
@@ -45,6 +48,8 @@
 - A redrawn skyline keeps the coach's scale, rows and letters, but not their comments. Its scale is
   made coarser if its time would need more columns than both 120 and the original.
 - A pace is scaled by speed, so 200% takes half the time. A pace has to be written as m:ss.
+- A plain number is refused if its unit may be a time (`secs`, `m`, `4'30"`), or is divided by
+  anything but a time, `kg`, `lb` or `l`. So is m:ss with a unit such as `W` or `km/h`.
 - Targets in W, bpm, rpm or spm have the baseline's decimal places. Other units get at least one.
 - Times are whole seconds and efforts are whole percents. So that nothing overflows, a time is at
   most a billion seconds, an effort a million percent, and a baseline a billion of its last place.

@@ -15,8 +15,9 @@ pub fn read_clients(file: Str) -> List<Client> {
     if line.text.is_empty() { continue }
 
     (name, rest) = line.text.cut(':')
-    baseline = targets.parse_baseline(rest else "")
-      else fail line.mistake("expected a line such as 'Ana: 250 W' or 'Ben: 4:30 /km, max 3:10'")
+    baseline = targets.parse_baseline(rest else "") else fail line.mistake(
+      "expected a line such as 'Ana: 250 W', or a pace as m:ss, as in 'Ben: 4:30 /km, max 3:10'"
+    )
 
     if name.is_blank() { fail line.mistake("this client has no name") }
     if not names.add(unicode.name_key(name)) { fail line.mistake("{name.trim()} is listed twice") }

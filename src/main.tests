@@ -162,6 +162,16 @@ test "every copy is the coach's, with that client's own targets" (squad: Squad, 
   })
 }
 
+test "a pace that would go backward is refused, and nobody's copy is written" with scenarios {
+  hint = "expected a line such as 'Ana: 250 W', or a pace as m:ss, as in 'Ben: 4:30 /km, max 3:10'"
+  with_tool(() => {
+    expect run_command("steps hill -c -", input: "Ana: 250 W\nA: 95 secs/100m")
+      == refused(2, "-:2: {hint}")
+    expect run_command("steps hill -c -", input: "A: 1:35 /100m").stdout
+      .contains("2:00 at 3:10 /100m")
+  })
+}
+
 test "one client can be picked" with scenarios {
   with_tool(() => {
     written = run_command("steps sprints --clients clients --only chloé").stdout

@@ -1,4 +1,5 @@
 // Turns an effort into a target, from one client's baseline.
+import ./directions
 import ./units { Effort }
 
 // In seconds for a pace, and otherwise in units of the last decimal place. As with times, the bound
@@ -31,9 +32,8 @@ pub fn parse_baseline(text: Str) -> Baseline? {
     :output(try Places.of(max((number.cut('.').1 else "").size, least_places)))
   }
 
-  // "5 /km" and "4.5 min/km" are paces. To scale them like a speed would get them backward.
-  if measure is :output(_)
-      and (unit.starts_with("/") or unit.cut('/') is ("min" | "sec" | "s", some(_))) {
+  // The targets for "95 secs/100m" or "4:30 km/h" would go backward.
+  if (measure, directions.of_unit(unit)) is (:output(_), :unclear) | (:pace, :rising) {
     return none
   }
 

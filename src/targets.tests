@@ -29,3 +29,35 @@ test "a baseline that's unclear is refused" {
   expect parse_baseline(each("5 /km", "4.5 min/km", "5:7 /km", "99999999999 W")) is none
   expect parse_baseline(each("168 bpm max 188", "168 bpm, max", "168 bpm, max 188.5")) is none
 }
+
+test "a pace that's written as a plain number is refused, since it would go backward" {
+  expect parse_baseline(each("95 secs/100m", "4.5 mins/km", "5 minutes/km", "5 分/km")) is none
+  expect parse_baseline(each("4m30s", "4m30s/km", "4'30\"", "4’30/km", "8 mpm", "110 split"))
+    is none
+}
+
+test "a time is refused as a plain number, however it's spelled and whatever it's for" {
+  time = each("s", "Sec", "secs", "seconds", "m", "MIN", "min.", "mins", "Minuten", "h", "hrs", "'")
+  distance = each("", "/km", "/100m", "/Mile", "/lap", "/m", "-per-km")
+  expect parse_baseline("{each("5", "4.5")} {time}{distance}") is none
+  expect target_text("5:00 {time}{distance}", 200) == "2:30 {time}{distance}"
+}
+
+test "a speed, a rate or a load rises with the effort" {
+  unit =
+    each("km/h", "KM/HR", "mph", "m/s", "m/min", "strokes/min.", "W/kg", "ml/kg/min", "cal/hour")
+  expect target_text("12 {unit}", 150) == "18.0 {unit}"
+  expect parse_baseline("4:30 {unit}") is none
+}
+
+test "so does a word that has nothing to do with time" {
+  unit = each("kg", "level", "steps", "METs", "hp", "%", "°", "Вт")
+  expect target_text("12 {unit}", 150) == "18.0 {unit}"
+}
+
+test "a power or a heart rate is a whole number, and isn't a pace" {
+  unit = each("W", "Watts", "bpm", "RPM", "spm")
+  expect target_text("150 {unit}", 55) == "83 {unit}"
+  expect target_text("150.5 {unit}", 55) == "82.8 {unit}"
+  expect parse_baseline("2:30 {unit}") is none
+}
