@@ -1,14 +1,17 @@
 // Refits a session to a shorter slot.
 import ./remains { is_cut_from, locked_ones, shorten, shortened }
+import ./repeats
+import ./rounds { Cut, is_cut_by_rounds }
 import ./safety { is_safe }
 import ./thinning { Site, Thinned }
-import ./trimming
+import ./trimming { is_trimmed_from }
 import ./units { Length, clock }
 import ./workout { Interval, Workout, total_seconds }
 
 pub data Fitted {
   intervals: List<Interval>,
   kept: List<Int>,  // The seconds that remain of each drawn interval.
+  untrimmed: Cut,   // The same, with rounds removed but nothing trimmed yet.
   changes: List<Text>,
 }
 
@@ -23,6 +26,13 @@ pub fn fit(session: Workout, slot: Length) -> Fitted {
       and total_seconds(result.intervals) <= slot
   }
 
+  // Nothing goes but whole rounds of the written repeats, and time from stretches marked easy.
+  spec written = repeats.fold(drawn, session.hard_from)
+  claim if succeeds {
+    is_cut_by_rounds(written, result.untrimmed)
+      and is_trimmed_from(drawn, result.untrimmed.kept, result.kept)
+  }
+
   // These say what mustn't happen to a client, without relying on `kept`.
   claim if succeeds { locked_ones(result.intervals) == locked_ones(drawn) }
   claim if succeeds {
@@ -30,14 +40,15 @@ pub fn fit(session: Workout, slot: Length) -> Fitted {
   }
 
   (intervals, hard_from) = (session.intervals, session.hard_from)
-  sites = thinning.find_sites(intervals, hard_from)
-  thinned = thinning.thin(intervals, hard_from, sites, slot)
-  shortest = trimming.shortest(intervals, thinned.kept, hard_from)
+  steps = repeats.fold(intervals, hard_from)
+  sites = thinning.find_sites(intervals, steps, hard_from)
+  thinned = thinning.thin(intervals, steps, hard_from, sites, slot)
+  shortest = trimming.shortest(intervals, thinned.cut.kept, hard_from)
   if shortest > slot { fail DoesNotFit { shortest } }
 
-  kept = trimming.trim(intervals, thinned.kept, hard_from, slot, session.scale)
+  kept = trimming.trim(intervals, thinned.cut.kept, hard_from, slot, session.scale)
   changes = describe_changes(intervals, sites, thinned, kept)
-  Fitted { intervals: shorten(intervals, kept), kept, changes }
+  Fitted { intervals: shorten(intervals, kept), kept, untrimmed: thinned.cut, changes }
 }
 
 // Says what was cut, in the order of the drawing and by its times.
@@ -52,7 +63,7 @@ fn describe_changes(drawn: [Interval], sites: [Site], thinned: Thinned, kept: [I
   }
 
   for at, interval in drawn {
-    if kept[at] == thinned.kept[at] { continue }
+    if kept[at] == thinned.cut.kept[at] { continue }
 
     name = if interval.name.is_empty() { "easy stretch" } else { interval.name }
     outcome = if kept[at] == 0 { "left out" } else { "trimmed to {clock(kept[at])}" }

@@ -19,6 +19,41 @@ pub spec fn shortened(drawn: [Interval], kept: [Int]) -> [Interval] {
   before + [Interval { ..last, seconds }]
 }
 
+// Keeping `kept` of `drawn` leaves just `remaining`.
+pub spec fn leaves(drawn: [Interval], kept: [Int], remaining: [Interval]) -> Bool {
+  kept.size == drawn.size and shortened(drawn, kept) == remaining
+}
+
+pub proof fn joined(a: [Interval], a_kept: [Int], b: [Interval], b_kept: [Int]) {
+  require a_kept.size == a.size, b_kept.size == b.size
+  claim shortened(a + b, a_kept + b_kept) == shortened(a, a_kept) + shortened(b, b_kept)
+  decreases b.size
+
+  if b.size == 0 { return }
+
+  last = b.size - 1
+  joined(a, a_kept, b[..last], b_kept[..last])
+  ignores_rest(b[..last], b_kept[..last], b_kept)
+  ignores_rest(a + b[..last], a_kept + b_kept[..last], a_kept + b_kept)
+  prove identical((a + b)[..a.size + last], a + b[..last])
+}
+
+proof fn ignores_rest(drawn: [Interval], kept: [Int], longer: [Int]) {
+  require drawn.size <= kept.size, kept.is_prefix_of(longer)
+  claim shortened(drawn, longer) == shortened(drawn, kept)
+}
+
+pub proof fn nothing_left(drawn: [Interval], kept: [Int]) {
+  require every seconds in kept { seconds == 0 }
+  claim shortened(drawn, kept) == []
+}
+
+pub fn whole(drawn: [Interval]) -> List<Int> {
+  claim leaves(drawn, result, drawn)
+
+  drawn.map(interval => Int(interval.seconds))
+}
+
 pub spec fn locked_ones(intervals: [Interval]) -> [Interval] {
   intervals.filter(interval => interval.role is :locked)
 }

@@ -7,7 +7,9 @@ pub type Step = single(Interval) | repeat(Repeat)
 
 // `between` comes between rounds, and not after the last. That's how four sprints with three
 // recoveries are one repeat.
-pub data Repeat { rounds: Int, body: List<Step>, between: List<Interval> }
+pub data Repeat { rounds: Rounds, body: List<Step>, between: List<Interval> }
+
+pub type Rounds = Int where it >= 1
 
 // What a round is called: a rep, a set if it holds reps, and a block if it holds sets.
 pub fn Repeat.noun(self) -> Str {
@@ -37,7 +39,7 @@ pub spec fn unfolded(steps: [Step]) -> [Interval] {
   }
 }
 
-spec fn repeated(body: [Interval], between: [Interval], rounds: Int) -> [Interval] {
+pub spec fn repeated(body: [Interval], between: [Interval], rounds: Int) -> [Interval] {
   if rounds <= 0 { return [] }
   if rounds == 1 { body } else { repeated(body, between, rounds - 1) + between + body }
 }

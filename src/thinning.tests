@@ -3,10 +3,11 @@ import ./samples
 // Returns the letters that remain. Those that are easy haven't been trimmed yet.
 fn thinned(letters: Str, slot: Int) -> Text {
   drawn = samples.intervals(letters)
-  plan = thin(drawn, 80, find_sites(drawn, 80), slot)
+  steps = repeats.fold(drawn, 80)
+  plan = thin(drawn, steps, 80, find_sites(drawn, steps, 80), slot)
   var remaining = ""
   for at, letter in letters.char_list() {
-    if plan.kept[at] > 0 { remaining.push_char(letter) }
+    if plan.cut.kept[at] > 0 { remaining.push_char(letter) }
   }
 
   remaining
@@ -48,16 +49,17 @@ test "cuts that are only safe together are made together" {
 }
 
 // Returns the least time that any safe choice of rounds leaves, by trying them all.
-fn least_possible(drawn: [Interval], sites: [Site], chosen: [Choice]) -> Int? {
+fn least_possible(drawn: [Interval], steps: [Step], sites: [Site], chosen: [Choice]) -> Int? {
   site = sites.get(chosen.size) else {
-    kept = remove_rounds(drawn, sites, chosen)
+    kept = remove_rounds(steps, chosen).kept
     return if safety.check(drawn, kept, 80) { trimming.shortest(drawn, kept, 80) } else { none }
   }
 
   var totals = List<Int>()
-  for rounds in 1..=site.rounds {
+  for count in site.fewest..=site.rounds {
     for keeps_first in [true, false] {
-      if least_possible(drawn, sites, chosen + [Choice { rounds, keeps_first }]) is some(total) {
+      if least_possible(drawn, steps, sites, chosen + [Choice { rounds: count, keeps_first }])
+          is some(total) {
         totals.push(total)
       }
     }
@@ -72,7 +74,8 @@ test "one block of sets gets as short as any safe choice of rounds could make it
   set = List.filled(each(2, 3), "S").join(each("", "r", "m", "b"))
   block = List.filled(each(1, 2, 3), set).join(each("r", "m", "b"))
   drawn = samples.intervals("{each("e", "T", "Tr", "Tb")}{block}{each("e", "U", "rU", "mU", "bU")}")
-  sites = find_sites(drawn, 80)
-  kept = thin(drawn, 80, sites, 0).kept
-  expect least_possible(drawn, sites, []) == trimming.shortest(drawn, kept, 80)
+  steps = repeats.fold(drawn, 80)
+  sites = find_sites(drawn, steps, 80)
+  kept = thin(drawn, steps, 80, sites, 0).cut.kept
+  expect least_possible(drawn, steps, sites, []) == trimming.shortest(drawn, kept, 80)
 }

@@ -48,6 +48,14 @@ pub fn shortest(drawn: [Interval], kept: [Int], hard_from: Effort) -> Int {
   kept.sum() - spare_seconds(drawn, kept, hard_from).sum()
 }
 
+// Only a stretch that's marked easy has lost time, and it's no shorter than its minimum.
+pub spec fn is_trimmed_from(drawn: [Interval], kept: [Int], trimmed: [Int]) -> Bool {
+  kept.size == drawn.size and trimmed.size == drawn.size and every at in 0..drawn.size {
+    trimmed[at] == kept[at]
+      or (drawn[at].role is :easy(minimum) and minimum <= trimmed[at] < kept[at])
+  }
+}
+
 // Trims just enough to fit the slot.
 pub fn trim(
   drawn: [Interval],
@@ -58,6 +66,7 @@ pub fn trim(
 ) -> List<Int> {
   require kept.size == drawn.size, shortest(drawn, kept, hard_from) <= slot
   claim result.sum() == min(kept.sum(), slot)
+  claim is_trimmed_from(drawn, kept, result)
   claim if is_safe(drawn, kept, hard_from) { is_safe(drawn, result, hard_from) }
 
   cuts = share_out(max(kept.sum() - slot, 0), spare_seconds(drawn, kept, hard_from), scale)

@@ -1,0 +1,155 @@
+// What it is to remove rounds from repeats. As in the safety module, `kept` has the seconds that
+// remain of each drawn interval.
+import ./remains { leaves, shortened }
+import ./repeats { Repeat, Rounds, Step, repeated, unfolded }
+import ./workout { Interval }
+
+// How many rounds of a repeat remain. The rounds that go are the first ones, or else those just
+// after the first. Either looks the same, but one may be safe where the other isn't.
+pub data Choice { rounds: Rounds, keeps_first: Bool }
+
+// `steps` is how what remains would be written.
+pub data Cut { kept: List<Int>, steps: ProofOnly<List<Step>> }
+
+// These are the same instructions, except that a repeat may have fewer rounds. It still has one.
+pub spec fn has_fewer_rounds(steps: [Step], fewer: [Step]) -> Bool {
+  steps.size == fewer.size and every at in 0..steps.size {
+    match (steps[at], fewer[at]) {
+      (:single(interval), :single(same)) => interval == same
+      (:repeat(repeat), :repeat(shorter)) => 1 <= shorter.rounds <= repeat.rounds
+        and shorter.between == repeat.between
+        and has_fewer_rounds(repeat.body, shorter.body)
+      else => false
+    }
+  }
+}
+
+// Nothing has gone from `steps` but whole rounds, each with what's between it and another.
+pub spec fn is_cut_by_rounds(steps: [Step], cut: Cut) -> Bool {
+  has_fewer_rounds(steps, cut.steps) and leaves(unfolded(steps), cut.kept, unfolded(cut.steps))
+}
+
+pub fn keep_all(drawn: [Interval], steps: [Step]) -> Cut {
+  proved require unfolded(steps) == drawn
+  claim is_cut_by_rounds(steps, result) by { same_rounds(steps) }
+
+  Cut { kept: remains.whole(drawn), steps: proof_only(steps) }
+}
+
+proof fn same_rounds(steps: [Step]) {
+  claim has_fewer_rounds(steps, steps)
+
+  prove every step in steps {
+    if step is :repeat(repeat) { has_fewer_rounds(repeat.body, repeat.body) }
+  } by {
+    if step is :repeat(inner) { same_rounds(inner.body) }
+  }
+}
+
+// `choices` has one for each repeat, with each before those inside it.
+pub fn remove_rounds(steps: [Step], choices: [Choice]) -> Cut {
+  claim is_cut_by_rounds(steps, result)
+
+  cut_steps(steps, choices).0
+}
+
+// Also returns how many of the choices it used.
+fn cut_steps(steps: [Step], choices: [Choice]) -> (Cut, Size) {
+  claim is_cut_by_rounds(steps, result.0)
+
+  var kept = List<Int>(), used: Size = 0
+  spec var fewer: [Step] = []
+  for at, step in steps {
+    invariant has_fewer_rounds(steps[..at], fewer)
+    invariant leaves(unfolded(steps[..at]), kept, unfolded(fewer))
+
+    match step {
+      :single(interval) => {
+        proof remains.joined(unfolded(steps[..at]), kept, [interval], [Int(interval.seconds)])
+        kept.push(interval.seconds)
+        spec fewer = fewer + [step]
+      }
+      :repeat(repeat) => {
+        choice = choices[used]
+        (body, inside) = cut_steps(repeat.body, choices[used + 1..])
+        part = cut_repeat(repeat, body, choice)
+        proof remains.joined(
+          unfolded(steps[..at]),
+          kept,
+          repeated(unfolded(repeat.body), repeat.between, repeat.rounds),
+          part,
+        )
+        kept.append(part)
+        spec fewer = fewer
+          + [:repeat(Repeat { rounds: choice.rounds, body: body.steps, between: repeat.between })]
+        used += 1 + inside
+      }
+    }
+  }
+
+  (Cut { kept, steps: proof_only(fewer) }, used)
+}
+
+// `body` is what's kept of each round that remains.
+fn cut_repeat(repeat: Repeat, body: Cut, choice: Choice) -> List<Int> {
+  require choice.rounds <= repeat.rounds
+  proved require is_cut_by_rounds(repeat.body, body)
+  spec drawn = unfolded(repeat.body)
+  spec remaining = unfolded(body.steps)
+  claim leaves(
+    repeated(drawn, repeat.between, repeat.rounds),
+    result,
+    repeated(remaining, repeat.between, choice.rounds),
+  )
+
+  between = remains.whole(repeat.between)
+  removed = repeat.rounds - choice.rounds
+  first_kept = if choice.keeps_first { 0 } else { removed }
+  var kept = List<Int>()
+  for round in 0..repeat.rounds {
+    spec so_far = if round <= first_kept { 0 } else { max(round - removed, 1) }
+
+    invariant leaves(
+      repeated(drawn, repeat.between, round),
+      kept,
+      repeated(remaining, repeat.between, so_far),
+    )
+
+    spec done = repeated(drawn, repeat.between, round)
+    if round > 0 {
+      proof adding(done, kept, repeat.between, between, round > removed)
+      add(edit kept, between, round > removed)
+    }
+
+    stays = round > removed or round == first_kept
+    proof adding(
+      if round > 0 { done + repeat.between } else { done },
+      kept,
+      drawn,
+      body.kept,
+      stays,
+    )
+    add(edit kept, body.kept, stays)
+  }
+
+  kept
+}
+
+fn add(edit kept: List<Int>, part: [Int], stays: Bool) {
+  claim identical(kept, old kept + kept_if(stays, part))
+
+  if stays { kept.extend(part) } else { kept.grow_by(part.size, 0) }
+}
+
+spec fn kept_if(stays: Bool, part: [Int]) -> [Int] {
+  if stays { part } else { part.map(_ => 0) }
+}
+
+proof fn adding(done: [Interval], kept: [Int], next: [Interval], part: [Int], stays: Bool) {
+  require kept.size == done.size, part.size == next.size
+  claim shortened(done + next, kept + kept_if(stays, part))
+    == shortened(done, kept) + if stays { shortened(next, part) } else { [] }
+
+  remains.joined(done, kept, next, kept_if(stays, part))
+  if not stays { remains.nothing_left(next, kept_if(stays, part)) }
+}
