@@ -1,10 +1,10 @@
 // Refits a session to a shorter slot.
-import ./remains { is_cut_from, locked_ones, shorten, shortened }
+import ./remains { all_seconds, is_cut_from, locked_ones, shorten, shortened }
 import ./repeats
 import ./rounds { Cut, is_cut_by_rounds }
 import ./safety { is_safe }
 import ./thinning { Site, Thinned }
-import ./trimming { is_trimmed_from }
+import ./trimming { fully_trimmed, is_trimmed_from }
 import ./units { Length, clock }
 import ./workout { Interval, Workout, total_seconds }
 
@@ -33,6 +33,25 @@ pub fn fit(session: Workout, slot: Length) -> Fitted {
       and is_trimmed_from(drawn, result.untrimmed.kept, result.kept)
   }
 
+  // It's never refused if trimming is enough, and then no round goes. Trimming stops at the slot.
+  spec whole = all_seconds(drawn)
+  claim if fully_trimmed(drawn, whole, session.hard_from) <= slot {
+    succeeds and result.untrimmed.kept == whole
+  }
+
+  claim if succeeds { result.kept.sum() == min(result.untrimmed.kept.sum(), slot) }
+
+  claim if whole.sum() <= slot { succeeds and result.intervals == drawn }
+
+  // A refusal offers a longer time, which a safe version really takes.
+  claim if fails DoesNotFit { shortest: offer } {
+    offer > slot and any cut: Cut {
+      is_cut_by_rounds(written, cut)
+        and is_safe(drawn, cut.kept, session.hard_from)
+        and fully_trimmed(drawn, cut.kept, session.hard_from) == offer
+    }
+  }
+
   // These say what mustn't happen to a client, without relying on `kept`.
   claim if succeeds { locked_ones(result.intervals) == locked_ones(drawn) }
   claim if succeeds {
@@ -47,6 +66,9 @@ pub fn fit(session: Workout, slot: Length) -> Fitted {
   if shortest > slot { fail DoesNotFit { shortest } }
 
   kept = trimming.trim(intervals, thinned.cut.kept, hard_from, slot, session.scale)
+  proof remains.all_left(drawn)
+  prove if whole.sum() <= slot { fully_trimmed(drawn, whole, hard_from) <= slot }
+  prove if whole.sum() <= slot { identical(kept, whole) }
   changes = describe_changes(intervals, sites, thinned, kept)
   Fitted { intervals: shorten(intervals, kept), kept, untrimmed: thinned.cut, changes }
 }

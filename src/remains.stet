@@ -48,8 +48,12 @@ pub proof fn nothing_left(drawn: [Interval], kept: [Int]) {
   claim shortened(drawn, kept) == []
 }
 
+pub spec fn all_seconds(drawn: [Interval]) -> [Int] { drawn.map(interval => Int(interval.seconds)) }
+
+pub proof fn all_left(drawn: [Interval]) { claim shortened(drawn, all_seconds(drawn)) == drawn }
+
 pub fn whole(drawn: [Interval]) -> List<Int> {
-  claim leaves(drawn, result, drawn)
+  claim result == all_seconds(drawn) and leaves(drawn, result, drawn)
 
   drawn.map(interval => Int(interval.seconds))
 }

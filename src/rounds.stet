@@ -32,6 +32,7 @@ pub spec fn is_cut_by_rounds(steps: [Step], cut: Cut) -> Bool {
 pub fn keep_all(drawn: [Interval], steps: [Step]) -> Cut {
   proved require unfolded(steps) == drawn
   claim is_cut_by_rounds(steps, result) by { same_rounds(steps) }
+  claim result.kept == remains.all_seconds(drawn)
 
   Cut { kept: remains.whole(drawn), steps: proof_only(steps) }
 }

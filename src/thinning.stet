@@ -1,5 +1,6 @@
 // Chooses which rounds to remove from repeats. As in the safety module, `kept` has the seconds that
 // remain of each drawn interval.
+import ./remains
 import ./repeats { Rounds, Step, unfolded }
 import ./rounds { Choice, Cut, is_cut_by_rounds, remove_rounds }
 import ./safety { is_safe }
@@ -68,6 +69,9 @@ pub fn thin(
 ) -> Thinned {
   proved require unfolded(steps) == drawn
   claim is_safe(drawn, result.cut.kept, hard_from) and is_cut_by_rounds(steps, result.cut)
+  spec whole = remains.all_seconds(drawn)
+  spec is_trimming_enough = trimming.fully_trimmed(drawn, whole, hard_from) <= slot
+  claim if is_trimming_enough { result.cut.kept == whole }
 
   var plan = Thinned {
     choices: sites.map(site => Choice { rounds: site.rounds, keeps_first: true }),
@@ -75,6 +79,8 @@ pub fn thin(
   }
 
   while trimming.shortest(drawn, plan.cut.kept, hard_from) > slot {
+    invariant if is_trimming_enough { plan.cut.kept == whole and is_full(sites, plan.choices) }
+
     plan = adjust(drawn, steps, hard_from, sites, plan.choices, -1, _ => true)
       else collapse(drawn, steps, hard_from, sites, plan.choices)
       else return plan
@@ -82,6 +88,8 @@ pub fn thin(
 
   // The last cut may have been a large one, which leaves room to undo some smaller ones.
   loop {
+    invariant if is_trimming_enough { plan.cut.kept == whole and is_full(sites, plan.choices) }
+
     plan = adjust(
       drawn,
       steps,
@@ -92,6 +100,11 @@ pub fn thin(
       kept => trimming.shortest(drawn, kept, hard_from) <= slot,
     ) else return plan
   }
+}
+
+spec fn is_full(sites: [Site], choices: [Choice]) -> Bool {
+  choices.size == sites.size
+    and every at in 0..sites.size { choices[at].rounds == sites[at].rounds }
 }
 
 // Removes or restores one round, if that's safe and `accepts` the result. To thin the repeats
@@ -108,6 +121,8 @@ fn adjust(
   claim if result is some(plan) {
     is_safe(drawn, plan.cut.kept, hard_from) and is_cut_by_rounds(steps, plan.cut)
   }
+
+  claim if change > 0 and is_full(sites, choices) { result is none }
 
   order = List
     .filled_by(sites.size, at => at)

@@ -5,11 +5,31 @@ import ./safety { are_hard_neighbors, is_safe, remains_hard }
 import ./units { Effort }
 import ./workout { Interval }
 
+// It's one of the hard intervals that remain, or comes between two of them.
+spec fn is_in_work(drawn: [Interval], kept: [Int], hard_from: Effort, at: Int) -> Bool {
+  (any first in 0..at + 1 { remains_hard(drawn, kept, hard_from, first) })
+    and any last in at..drawn.size { remains_hard(drawn, kept, hard_from, last) }
+}
+
+// The session's length with every easy stretch outside the work at its minimum.
+pub spec fn fully_trimmed(drawn: [Interval], kept: [Int], hard_from: Effort) -> Int {
+  kept.sum() - range_list(0, drawn.size).sum(at => can_spare(drawn, kept, hard_from, at))
+}
+
+spec fn can_spare(drawn: [Interval], kept: [Int], hard_from: Effort, at: Int) -> Int {
+  if drawn.get(at)?.role is some(:easy(minimum)) and not is_in_work(drawn, kept, hard_from, at) {
+    max((kept.get(at) else 0) - minimum, 0)
+  } else {
+    0
+  }
+}
+
 // Returns the seconds that could be trimmed from each interval. Anything from the first remaining
 // hard interval to the last is work or recovery, and has none to spare.
 fn spare_seconds(drawn: [Interval], kept: [Int], hard_from: Effort) -> List<Int> {
   require kept.size == drawn.size
   claim result.size == drawn.size
+  claim every at in 0..drawn.size { result[at] == can_spare(drawn, kept, hard_from, at) }
   claim every at in 0..drawn.size {
     result[at] == 0 or (drawn[at].role is :easy(minimum) and 0 < result[at] == kept[at] - minimum)
   }
@@ -29,6 +49,11 @@ fn spare_seconds(drawn: [Interval], kept: [Int], hard_from: Effort) -> List<Int>
       if remains_hard(drawn, kept, hard_from, done) { work_start <= done < work_end }
     }
 
+    invariant work_end == 0
+      or (remains_hard(drawn, kept, hard_from, work_start)
+        and remains_hard(drawn, kept, hard_from, work_end - 1))
+    invariant if work_end == 0 { work_start == drawn.size }
+
     if kept[at] > 0 and interval.is_hard(hard_from) {
       work_start = min(work_start, at)
       work_end = at + 1
@@ -44,6 +69,7 @@ fn spare_seconds(drawn: [Interval], kept: [Int], hard_from: Effort) -> List<Int>
 // Returns the session's length if every easy stretch were trimmed as far as it can be.
 pub fn shortest(drawn: [Interval], kept: [Int], hard_from: Effort) -> Int {
   require kept.size == drawn.size
+  claim result == fully_trimmed(drawn, kept, hard_from)
 
   kept.sum() - spare_seconds(drawn, kept, hard_from).sum()
 }
@@ -67,6 +93,7 @@ pub fn trim(
   require kept.size == drawn.size, shortest(drawn, kept, hard_from) <= slot
   claim result.sum() == min(kept.sum(), slot)
   claim is_trimmed_from(drawn, kept, result)
+  claim if kept.sum() <= slot { result == kept }
   claim if is_safe(drawn, kept, hard_from) { is_safe(drawn, result, hard_from) }
 
   cuts = share_out(max(kept.sum() - slot, 0), spare_seconds(drawn, kept, hard_from), scale)
