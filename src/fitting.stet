@@ -58,6 +58,12 @@ pub fn fit(session: Workout, slot: Length) -> Fitted {
     every interval in result.intervals { is_cut_from(drawn, interval) }
   }
 
+  claim if succeeds {
+    every work in drawn {
+      if work.is_hard(session.hard_from) { result.intervals.has(work) }
+    }
+  }
+
   (intervals, hard_from) = (session.intervals, session.hard_from)
   steps = repeats.fold(intervals, hard_from)
   sites = thinning.find_sites(intervals, steps, hard_from)
@@ -66,6 +72,13 @@ pub fn fit(session: Workout, slot: Length) -> Fitted {
   if shortest > slot { fail DoesNotFit { shortest } }
 
   kept = trimming.trim(intervals, thinned.cut.kept, hard_from, slot, session.scale)
+  prove every work in drawn {
+    if work.is_hard(hard_from) { shortened(drawn, kept).has(work) }
+  } by {
+    rounds.hard_work_stays(steps, thinned.cut.steps, hard_from, work)
+    remains.still_there(drawn, thinned.cut.kept, kept, work, hard_from)
+  }
+
   proof remains.all_left(drawn)
   prove if whole.sum() <= slot { fully_trimmed(drawn, whole, hard_from) <= slot }
   prove if whole.sum() <= slot { identical(kept, whole) }

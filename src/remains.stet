@@ -1,5 +1,5 @@
 // What remains of a session, given the seconds that are kept of each drawn interval.
-import ./units { Length }
+import ./units { Effort, Length }
 import ./workout { Interval, total_seconds }
 
 // A locked interval stays whole, and only an easy one can be trimmed.
@@ -51,6 +51,21 @@ pub proof fn nothing_left(drawn: [Interval], kept: [Int]) {
 pub spec fn all_seconds(drawn: [Interval]) -> [Int] { drawn.map(interval => Int(interval.seconds)) }
 
 pub proof fn all_left(drawn: [Interval]) { claim shortened(drawn, all_seconds(drawn)) == drawn }
+
+pub proof fn still_there(
+  drawn: [Interval],
+  kept: [Int],
+  trimmed: [Int],
+  work: Interval,
+  hard_from: Effort,
+) {
+  require drawn.size <= kept.size == trimmed.size, work.is_hard(hard_from)
+  require every at in 0..drawn.size {
+    if drawn[at].is_hard(hard_from) { trimmed[at] == kept[at] }
+  }
+
+  claim if shortened(drawn, kept).has(work) { shortened(drawn, trimmed).has(work) }
+}
 
 pub fn whole(drawn: [Interval]) -> List<Int> {
   claim result == all_seconds(drawn) and leaves(drawn, result, drawn)

@@ -44,28 +44,50 @@ pub spec fn repeated(body: [Interval], between: [Interval], rounds: Int) -> [Int
   if rounds == 1 { body } else { repeated(body, between, rounds - 1) + between + body }
 }
 
-pub fn fold(intervals: [Interval], hard_from: Effort) -> List<Step> {
-  claim unfolded(result) == intervals
-
-  fold_part(intervals, 0, intervals.size, Patterns.new(intervals, hard_from))
+// Nothing hard goes between rounds, where it would vanish from a repeat that's cut to one round.
+pub spec fn rests_between_rounds(steps: [Step], hard_from: Effort) -> Bool {
+  every step in steps {
+    if step is :repeat(repeat) {
+      (every interval in repeat.between { not interval.is_hard(hard_from) })
+        and rests_between_rounds(repeat.body, hard_from)
+    }
+  }
 }
 
-fn fold_part(intervals: [Interval], start: Size, end: Size, found: Patterns) -> List<Step> {
+pub fn fold(intervals: [Interval], hard_from: Effort) -> List<Step> {
+  claim unfolded(result) == intervals
+  claim rests_between_rounds(result, hard_from)
+
+  fold_part(intervals, 0, intervals.size, hard_from, Patterns.new(intervals, hard_from))
+}
+
+fn fold_part(
+  intervals: [Interval],
+  start: Size,
+  end: Size,
+  hard_from: Effort,
+  found: Patterns,
+) -> List<Step> {
   require start <= end <= intervals.size
   claim unfolded(result) == intervals[start..end]
+  claim rests_between_rounds(result, hard_from)
 
   var steps = List<Step>(), at = start
   while at < end {
     // This holds whatever is proposed, because `count_rounds` compares every round.
     invariant start <= at <= end and unfolded(steps) == intervals[start..at]
+    invariant rests_between_rounds(steps, hard_from)
 
-    if found.best(at, end) is some(pattern) {
+    if found.best(at, end) is some(pattern)
+        and not intervals[at + pattern.body..][..pattern.between].any(
+          rest => rest.is_hard(hard_from)
+        ) {
       body = intervals[at..at + pattern.body]
       between = intervals[at + pattern.body..at + pattern.body + pattern.between]
       (rounds, size) = count_rounds(intervals[at..end], body, between, pattern.rounds)
       steps.push(:repeat(Repeat {
         rounds,
-        body: fold_part(intervals, at, at + body.size, found),
+        body: fold_part(intervals, at, at + body.size, hard_from, found),
         between: copy between,
       }))
 

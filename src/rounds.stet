@@ -1,7 +1,8 @@
 // What it is to remove rounds from repeats. As in the safety module, `kept` has the seconds that
 // remain of each drawn interval.
 import ./remains { leaves, shortened }
-import ./repeats { Repeat, Rounds, Step, repeated, unfolded }
+import ./repeats { Repeat, Rounds, Step, repeated, rests_between_rounds, unfolded }
+import ./units { Effort }
 import ./workout { Interval }
 
 // How many rounds of a repeat remain. The rounds that go are the first ones, or else those just
@@ -27,6 +28,27 @@ pub spec fn has_fewer_rounds(steps: [Step], fewer: [Step]) -> Bool {
 // Nothing has gone from `steps` but whole rounds, each with what's between it and another.
 pub spec fn is_cut_by_rounds(steps: [Step], cut: Cut) -> Bool {
   has_fewer_rounds(steps, cut.steps) and leaves(unfolded(steps), cut.kept, unfolded(cut.steps))
+}
+
+pub proof fn hard_work_stays(steps: [Step], fewer: [Step], hard_from: Effort, work: Interval) {
+  require has_fewer_rounds(steps, fewer), rests_between_rounds(steps, hard_from)
+  require work.is_hard(hard_from)
+  claim if unfolded(steps).has(work) { unfolded(fewer).has(work) }
+
+  if steps.size == 0 { return }
+
+  last = steps.size - 1
+  hard_work_stays(steps[..last], fewer[..last], hard_from, work)
+  if steps[last] is :repeat(repeat) and fewer[last] is :repeat(shorter) {
+    hard_work_stays(repeat.body, shorter.body, hard_from, work)
+    in_each_round(unfolded(repeat.body), repeat.between, repeat.rounds, work)
+    in_each_round(unfolded(shorter.body), shorter.between, shorter.rounds, work)
+  }
+}
+
+proof fn in_each_round(body: [Interval], between: [Interval], rounds: Int, work: Interval) {
+  require rounds >= 1, not between.has(work)
+  claim repeated(body, between, rounds).has(work) == body.has(work)
 }
 
 pub fn keep_all(drawn: [Interval], steps: [Step]) -> Cut {

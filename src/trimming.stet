@@ -93,6 +93,10 @@ pub fn trim(
   require kept.size == drawn.size, shortest(drawn, kept, hard_from) <= slot
   claim result.sum() == min(kept.sum(), slot)
   claim is_trimmed_from(drawn, kept, result)
+  claim every at in 0..drawn.size {
+    if drawn[at].is_hard(hard_from) { result[at] == kept[at] }
+  }
+
   claim if kept.sum() <= slot { result == kept }
   claim if is_safe(drawn, kept, hard_from) { is_safe(drawn, result, hard_from) }
 
