@@ -143,7 +143,8 @@ fn adjust(
 }
 
 // Cuts a repeat and all those inside it to one round. That can be safe when no single cut is, as
-// when the rests between reps and between sets can't make up for each other.
+// when the rests between reps and between sets can't make up for each other. If it isn't, the
+// last of those inside are left as they are.
 fn collapse(
   drawn: [Interval],
   steps: [Step],
@@ -160,14 +161,16 @@ fn collapse(
 
     // The repeats that are nested in one come straight after it in the list.
     inner_count = sites[at + 1..].count(site => site.starts[0] < outer.starts[0] + outer.body)
-    for keeps_first in [true, false] {
-      var changed = copy choices
-      for index in at..=at + inner_count {
-        changed[index] = Choice { rounds: sites[index].fewest, keeps_first }
-      }
+    for last in reverse at..=at + inner_count {
+      for keeps_first in [true, false] {
+        var changed = copy choices
+        for index in at..=last {
+          changed[index] = Choice { rounds: sites[index].fewest, keeps_first }
+        }
 
-      cut = remove_rounds(steps, changed)
-      if safety.check(drawn, cut.kept, hard_from) { return Thinned { choices: changed, cut } }
+        cut = remove_rounds(steps, changed)
+        if safety.check(drawn, cut.kept, hard_from) { return Thinned { choices: changed, cut } }
+      }
     }
   }
 

@@ -68,14 +68,37 @@ fn least_possible(drawn: [Interval], steps: [Step], sites: [Site], chosen: [Choi
   totals.min()
 }
 
-// This isn't promised for several blocks, as the search doesn't try every combination of their
-// cuts.
-test "one block of sets gets as short as any safe choice of rounds could make it" {
-  set = List.filled(each(2, 3), "S").join(each("", "r", "m", "b"))
-  block = List.filled(each(1, 2, 3), set).join(each("r", "m", "b"))
-  drawn = samples.intervals("{each("e", "T", "Tr", "Tb")}{block}{each("e", "U", "rU", "mU", "bU")}")
+fn expect_least_possible(letters: Str) {
+  drawn = samples.intervals(letters)
   steps = repeats.fold(drawn, 80)
   sites = find_sites(drawn, steps, 80)
   kept = thin(drawn, steps, 80, sites, 0).cut.kept
   expect least_possible(drawn, steps, sites, []) == trimming.shortest(drawn, kept, 80)
+}
+
+test "one block of sets gets as short as any safe choice of rounds could make it" {
+  set = List.filled(each(2, 3), "S").join(each("", "r", "m", "b"))
+  block = List.filled(each(1, 2, 3), set).join(each("r", "m", "b"))
+  expect_least_possible("{each("e", "T", "Tr", "Tb")}{block}{each("e", "U", "rU", "mU", "bU")}")
+}
+
+// This isn't promised for every session, as the search doesn't try every combination of cuts.
+test "so do two blocks" {
+  set = "S{each("", "r", "m")}S"
+  first = List.filled(each(2, 3), set).join(each("r", "m", "b"))
+  second = List.filled(2, each("SrS", "TzT", "T")).join(each("r", "b"))
+  expect_least_possible("{first}{each("r", "m", "b")}{second}")
+}
+
+// Each of these was once refused a slot that a safe version could meet.
+test "blocks and sets can go together while the reps inside them stay" {
+  expect thinned("SSbSSbSSzSbSSbSSmSz", 1) == "SSbSSmSz"
+  expect_least_possible(
+    each(
+      "SbSmUeUzUeUbUeUzUeUzUeUe",
+      "SeSrSeSrSeSmSeSrSeSTbTbT",
+      "SrSzSrSzSrSrSrSzSrSmUeUb",
+      "TeTrTeTrTeTzTeTrTeTmSzSzSz",
+    )
+  )
 }
