@@ -9,8 +9,8 @@ import ./instructions
 import ./reading
 import ./repeats
 import ./source { Mistake }
-import ./units { Length, clock }
-import ./workout { Workout }
+import ./units { Effort, Length, clock }
+import ./workout { Interval, Workout }
 
 // Reads workouts that are drawn as skylines. A FILE of - is standard input.
 type Command =
@@ -77,6 +77,18 @@ fn choose_readers(options: StepsOptions) -> List<Client?> {
 
 // The output is itself a skyline file, with what changed in its comments.
 fn fit(file: cli.FileOrDash, slot_text: Str) -> Text {
+  // This carries the claims of `fitting.fit` from the session that was read to the text that's
+  // printed, with the drawing's own hard level at both ends.
+  claim if succeeds {
+    any load<Workout>(_, _) returned drawn {
+      any fitting.fit(given, time) returned short {
+        identical(given, drawn)
+          and units.parse_time(slot_text) == some(time)
+          and reads_as(result, short.intervals, drawn.hard_from)
+      }
+    }
+  }
+
   slot = Length.of(units.parse_time(slot_text) else 0)
     else fail bad_input("expected a slot such as 30m, 1h15m or 22:30, not '{slot_text}'")
 
@@ -96,7 +108,18 @@ fn fit(file: cli.FileOrDash, slot_text: Str) -> Text {
   }
 
   changes = fitted.changes.map(change => "//   {change}\n").join("")
-  summary + changes + drawing.draw(Workout { ..session, intervals: fitted.intervals })
+  skyline = summary + changes + drawing.draw(Workout { ..session, intervals: fitted.intervals })
+  if not reads_as(skyline, fitted.intervals, session.hard_from) {
+    panic("the new skyline doesn't read back as the shortened session")
+  }
+
+  skyline
+}
+
+// Drawing isn't proved, so a skyline is read back before it's printed.
+fn reads_as(skyline: Str, intervals: [Interval], hard_from: Effort) -> Bool {
+  found = reading.read_workout(skyline) catch _ { return false }
+  found.intervals == intervals and found.hard_from == hard_from
 }
 
 fn run(command: Command) {

@@ -266,6 +266,14 @@ test "a drawing's own hard level decides what can go between rounds" with scenar
   })
 }
 
+test "a skyline that would read back differently isn't fit to print" {
+  intervals = reading.read_workout(tempo).intervals
+  expect reads_as(tempo, intervals, 70)
+  changed =
+    each(tempo.replace("70%", "71%"), tempo.replace("4:00", "4:04"), tempo.replace(" easy", ""), "")
+  expect not reads_as(changed, intervals, 70)
+}
+
 // Fits a skyline to a share of its time, or else to the time that the refusal offers.
 fn refit(skyline: Str, percent: Percent) -> (Text, Int) {
   slot = max(workout.total_seconds(reading.read_workout(skyline).intervals) * percent / 100, 1)
