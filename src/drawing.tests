@@ -48,6 +48,28 @@ test "the coach's own letters are kept, even for a trimmed stretch" {
   expect draw(session).ends_with("sssse7\n\ns = easy\ne = \"sprint\"\n7 = \"spin\" 0:50 easy\n")
 }
 
+test "of two letters with the same name and mark, each stays with its own interval" {
+  var session =
+    reading.read_workout("9% |# #\n5% |###\n   +-+\n     2m\n    a b\n\na = 10s\nb = 20s")
+  session.intervals.remove(0)
+  expect draw(session).ends_with("\nb = 0:20\n")
+}
+
+test "a row stays, even if nothing reaches it any more" {
+  expect draw(samples.session("r")).contains("150% |\n100% |\n 60% |\n 40% |##\n")
+}
+
+// Returns the seconds in a column, once a session that was `width` wide is redrawn `columns` long.
+fn redrawn_scale(width: Size, columns: Int) -> Int {
+  intervals: List<Interval> = [Interval { seconds: columns * 30, from: 40, to: 40 }]
+  reading.read_workout(draw(Workout { ..samples.session(""), intervals, width })).scale
+}
+
+test "the scale is kept until the time needs more columns than both 120 and the original" {
+  expect redrawn_scale(10, 120) == 30 and redrawn_scale(10, 121) == 60
+  expect redrawn_scale(200, 200) == 30 and redrawn_scale(200, 201) == 60
+}
+
 test "repeating workouts read back" (parts: Parts) {
   expect_reads_back(samples.session(samples.spell(parts) + each("S", "z")))
 }
@@ -83,6 +105,18 @@ test "every pair of neighboring shapes reads back" {
   }
 
   expect_reads_back(Workout { ..samples.session(""), intervals })
+}
+
+test "neighbors that both need their time as a label don't share a letter" {
+  expect_reads_back(Workout {
+    ..samples.session(""),
+    intervals: [40, 40, 60, 60].map(effort => Interval { seconds: 60, from: effort, to: effort }),
+  })
+}
+
+test "times that are as wide as the gap between ticks don't run together" {
+  intervals: List<Interval> = [Interval { seconds: 30 * 360_000, from: 40, to: 40 }]
+  expect_reads_back(Workout { ..samples.session(""), intervals, scale: 360_000 })
 }
 
 test "more labels than the alphabet has read back" {

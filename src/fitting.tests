@@ -25,6 +25,15 @@ test "a slot that's too short is refused, with the shortest that works" {
 
 test "a session with nothing hard can be trimmed anywhere" { expect fitted("eme", 121) == "me1" }
 
+test "an easy stretch goes along with its round, whatever its minimum" {
+  expect fitted("SfSfS", 260) == "SfS"
+}
+
+test "what's neither easy nor in a repeat is never dropped to meet a slot" {
+  expect fitted("mSrSrSb", 330) == "mSb"
+  expect fitted("mSrSrSb", 329) fails DoesNotFit { shortest: 330 }
+}
+
 test "changes are listed by their times in the drawing" {
   expect fit(samples.session("eSrSrSbSrSrSbSrSrSf"), 520).changes == [
     "at 0:00, 5:00 easy stretch left out",

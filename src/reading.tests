@@ -36,6 +36,11 @@ test "a file that isn't laid out as one skyline is refused" {
   expect read_workout("title: a\n{steady}") fails Mistake { line: some(2), .. }
 }
 
+test "a setting can touch the skyline, above it or below" {
+  found = read_workout("title: a | b\n5% |#\n   +-+\n     2m\nhard: 70%")
+  expect found.title == "a | b" and found.hard_from == 70 and found.intervals.size == 1
+}
+
 test "an interval that's too long to count is refused" {
   expect read_workout("5% |##\n   ++\n    999999999s") fails Mistake { line: some(2), .. }
 }

@@ -32,6 +32,20 @@ test "only a recovery goes between rounds" {
   expect folded("TfzmTfzmT") == "3(T/fzm)"
 }
 
+test "at most three intervals go between rounds" { expect folded("TfzmrT") == "TfzmrT" }
+
+test "intervals only fold together if all of their parts match" {
+  first = Interval { seconds: 60, from: 50, to: 50 }
+  second = each(
+    Interval { ..first, seconds: 61 },
+    Interval { ..first, from: 49 },
+    Interval { ..first, to: 49 },
+    Interval { ..first, name: "spin" },
+    Interval { ..first, role: :locked },
+  )
+  expect fold([first, second], 80).size == 2 and fold([first, first], 80).size == 1
+}
+
 test "what doesn't repeat is left as it is" {
   letters = each("", "S", "wUTSe", "SrTrUrTrS")
   expect folded(letters) == letters

@@ -25,6 +25,10 @@ test "sets stay alike, and lose no more than the slot needs" {
 
 test "two repeats are thinned evenly" { expect thinned("SzSzSzSzTrTrTrTr", 750) == "SzSzTrTr" }
 
+test "a short repeat goes down to one round before a long one is cut further than that" {
+  expect thinned("SzSzTrTrTrTrTr", 1049) == "SzTrTrTr"
+}
+
 test "no round goes if trimming is enough" { expect thinned("eSrSrSe", 210) == "eSrSrSe" }
 
 test "a round that's locked, or that's part of a recovery, stays" {

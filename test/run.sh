@@ -50,5 +50,10 @@ expect_text err 'no such file or folder'
 
 expect_exit 2 "$PROGRAM" steps - --clients - < hill.sky
 
+if [ -w /dev/full ]; then
+  expect_exit 3 sh -c '"$PROGRAM" fit hill.sky 3:45 > /dev/full'
+  expect_text err 'the output is incomplete'
+fi
+
 expect_exit 0 "$PROGRAM" --help
 expect_text out usage
