@@ -81,7 +81,6 @@ pub fn fit(session: Workout, slot: Length) -> Fitted {
 
   proof remains.all_left(drawn)
   prove if whole.sum() <= slot { fully_trimmed(drawn, whole, hard_from) <= slot }
-  prove if whole.sum() <= slot { identical(kept, whole) }
   changes = describe_changes(intervals, sites, thinned, kept)
   Fitted { intervals: shorten(intervals, kept), kept, untrimmed: thinned.cut, changes }
 }

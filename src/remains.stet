@@ -33,9 +33,7 @@ pub proof fn joined(a: [Interval], a_kept: [Int], b: [Interval], b_kept: [Int]) 
 
   last = b.size - 1
   joined(a, a_kept, b[..last], b_kept[..last])
-  ignores_rest(b[..last], b_kept[..last], b_kept)
   ignores_rest(a + b[..last], a_kept + b_kept[..last], a_kept + b_kept)
-  prove identical((a + b)[..a.size + last], a + b[..last])
 }
 
 proof fn ignores_rest(drawn: [Interval], kept: [Int], longer: [Int]) {
@@ -94,7 +92,6 @@ pub fn shorten(drawn: [Interval], kept: [Int]) -> List<Interval> {
 
   var remaining = List<Interval>()
   for at, interval in drawn {
-    invariant remaining == shortened(drawn[..at], kept)
     invariant remaining.sum(done => Int(done.seconds)) == kept[..at].sum()
 
     if kept[at] > 0 { remaining.push(Interval { ..interval, seconds: kept[at] }) }

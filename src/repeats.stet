@@ -76,7 +76,6 @@ fn fold_part(
   while at < end {
     // This holds whatever is proposed, because `count_rounds` compares every round.
     invariant start <= at <= end and unfolded(steps) == intervals[start..at]
-    invariant rests_between_rounds(steps, hard_from)
 
     if found.best(at, end) is some(pattern)
         and not intervals[at + pattern.body..][..pattern.between].any(

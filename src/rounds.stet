@@ -42,7 +42,6 @@ pub proof fn hard_work_stays(steps: [Step], fewer: [Step], hard_from: Effort, wo
   if steps[last] is :repeat(repeat) and fewer[last] is :repeat(shorter) {
     hard_work_stays(repeat.body, shorter.body, hard_from, work)
     in_each_round(unfolded(repeat.body), repeat.between, repeat.rounds, work)
-    in_each_round(unfolded(shorter.body), shorter.between, shorter.rounds, work)
   }
 }
 
@@ -83,8 +82,9 @@ fn cut_steps(steps: [Step], choices: [Choice]) -> (Cut, Size) {
   var kept = List<Int>(), used: Size = 0
   spec var fewer: [Step] = []
   for at, step in steps {
+    // The claim holds of the steps so far, with `fewer` as what remains of them.
     invariant has_fewer_rounds(steps[..at], fewer)
-    invariant leaves(unfolded(steps[..at]), kept, unfolded(fewer))
+      and leaves(unfolded(steps[..at]), kept, unfolded(fewer))
 
     match step {
       :single(interval) => {

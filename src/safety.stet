@@ -111,6 +111,7 @@ pub fn check(drawn: [Interval], kept: [Int], hard_from: Effort) -> Bool {
       if remains_hard(drawn, kept, hard_from, done) { previous is some(last) and done <= last }
     }
 
+    // Every pair of hard neighbors so far has its recovery.
     invariant every second in 0..at {
       every first in 0..second {
         if are_hard_neighbors(drawn, kept, hard_from, first, second) {

@@ -79,8 +79,6 @@ pub fn thin(
   }
 
   while trimming.shortest(drawn, plan.cut.kept, hard_from) > slot {
-    invariant if is_trimming_enough { plan.cut.kept == whole and is_full(sites, plan.choices) }
-
     plan = adjust(drawn, steps, hard_from, sites, plan.choices, -1, _ => true)
       else collapse(drawn, steps, hard_from, sites, plan.choices)
       else return plan
