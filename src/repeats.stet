@@ -1,5 +1,5 @@
 // Folds intervals into nested repeats.
-import ./patterns { Patterns }
+import ./patterns { Pattern, Patterns }
 import ./units { Effort }
 import ./workout { Interval }
 
@@ -78,9 +78,7 @@ fn fold_part(
     invariant start <= at <= end and unfolded(steps) == intervals[start..at]
 
     if found.best(at, end) is some(pattern)
-        and not intervals[at + pattern.body..][..pattern.between].any(
-          rest => rest.is_hard(hard_from)
-        ) {
+        and not has_hard_between(intervals[at..], pattern, hard_from) {
       body = intervals[at..at + pattern.body]
       between = intervals[at + pattern.body..at + pattern.body + pattern.between]
       (rounds, size) = count_rounds(intervals[at..end], body, between, pattern.rounds)
@@ -98,6 +96,10 @@ fn fold_part(
   }
 
   steps
+}
+
+fn has_hard_between(rest: [Interval], pattern: Pattern, hard_from: Effort) -> Bool {
+  rest[pattern.body..pattern.body + pattern.between].any(interval => interval.is_hard(hard_from))
 }
 
 // Returns how many rounds, up to `most`, `rest` begins with, and how many intervals they take.

@@ -1,5 +1,7 @@
 // What it is to remove rounds from repeats. As in the safety module, `kept` has the seconds that
 // remain of each drawn interval.
+part proofs/rounds
+
 import ./remains { leaves, shortened }
 import ./repeats { Repeat, Rounds, Step, repeated, rests_between_rounds, unfolded }
 import ./units { Effort }
@@ -30,42 +32,12 @@ pub spec fn is_cut_by_rounds(steps: [Step], cut: Cut) -> Bool {
   has_fewer_rounds(steps, cut.steps) and leaves(unfolded(steps), cut.kept, unfolded(cut.steps))
 }
 
-pub proof fn hard_work_stays(steps: [Step], fewer: [Step], hard_from: Effort, work: Interval) {
-  require has_fewer_rounds(steps, fewer), rests_between_rounds(steps, hard_from)
-  require work.is_hard(hard_from)
-  claim if unfolded(steps).has(work) { unfolded(fewer).has(work) }
-
-  if steps.size == 0 { return }
-
-  last = steps.size - 1
-  hard_work_stays(steps[..last], fewer[..last], hard_from, work)
-  if steps[last] is :repeat(repeat) and fewer[last] is :repeat(shorter) {
-    hard_work_stays(repeat.body, shorter.body, hard_from, work)
-    in_each_round(unfolded(repeat.body), repeat.between, repeat.rounds, work)
-  }
-}
-
-proof fn in_each_round(body: [Interval], between: [Interval], rounds: Int, work: Interval) {
-  require rounds >= 1, not between.has(work)
-  claim repeated(body, between, rounds).has(work) == body.has(work)
-}
-
 pub fn keep_all(drawn: [Interval], steps: [Step]) -> Cut {
   proved require unfolded(steps) == drawn
   claim is_cut_by_rounds(steps, result) by { same_rounds(steps) }
   claim result.kept == remains.all_seconds(drawn)
 
   Cut { kept: remains.whole(drawn), steps: proof_only(steps) }
-}
-
-proof fn same_rounds(steps: [Step]) {
-  claim has_fewer_rounds(steps, steps)
-
-  prove every step in steps {
-    if step is :repeat(repeat) { has_fewer_rounds(repeat.body, repeat.body) }
-  } by {
-    if step is :repeat(inner) { same_rounds(inner.body) }
-  }
 }
 
 // `choices` has one for each repeat, with each before those inside it.
@@ -166,13 +138,4 @@ fn add(edit kept: List<Int>, part: [Int], stays: Bool) {
 
 spec fn kept_if(stays: Bool, part: [Int]) -> [Int] {
   if stays { part } else { part.map(_ => 0) }
-}
-
-proof fn adding(done: [Interval], kept: [Int], next: [Interval], part: [Int], stays: Bool) {
-  require kept.size == done.size, part.size == next.size
-  claim shortened(done + next, kept + kept_if(stays, part))
-    == shortened(done, kept) + if stays { shortened(next, part) } else { [] }
-
-  remains.joined(done, kept, next, kept_if(stays, part))
-  if not stays { remains.nothing_left(next, kept_if(stays, part)) }
 }
