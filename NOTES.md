@@ -23,8 +23,11 @@
 3. Shortening never cuts the recovery between two hard intervals that remain.
 4. A locked warm-up or cool-down always stays whole.
 5. A shortened session fits its slot, or I'm told that it can't.
-6. The new skyline reads back as exactly the shortened session.
+6. The new skyline reads back as exactly the shortened session, with the same hard level.
 7. A client's targets come from their own baseline, and more effort never gives an easier target.
+8. Shortening removes only whole rounds and time from easy stretches. Every repeat keeps a round,
+   and no kind of hard interval disappears.
+9. A slot that trimming alone can meet is never refused, and costs no round.
 
 ## Other rules that a user would notice
 

@@ -63,7 +63,8 @@ Tuesday sprints, 36:00
 A `between` line isn't done after the last round. `--flat` lists every interval with its start time.
 
 `--clients FILE` writes a copy for each client, and `--only NAME` picks one. The file has lines such
-as `Ana: 250 W`, `Ben: 4:30 /km` and `Chloé: 168 bpm, max 188`.
+as `Ana: 250 W`, `Ben: 4:30 /km` and `Chloé: 168 bpm, max 188`. Write a pace as m:ss,
+so 95 seconds for 100 m is `1:35 /100m`.
 
 ## Fit a shorter slot
 
@@ -108,22 +109,43 @@ over 1 GB.
 
 ## What's proved
 
-- Unfolding the repeats gives exactly the intervals that were read, to the second.
+The proofs start from the intervals and baselines that were read, and cover runs that end without a
+crash.
+
+- Unfolding the repeats gives exactly the intervals that were read, to the second. Nothing hard is
+  put between rounds. This stops before the instructions are written as text.
 - A shortened session fits its slot. It's made of the original intervals, in order, with none longer
-  and no effort changed. Only those marked easy are trimmed.
-- Every locked interval stays whole.
+  and no effort changed.
+- Nothing goes but whole rounds of a repeat, with what's between them, and time from stretches that
+  are marked easy, down to their `min`. Every repeat keeps a round, and its sets stay alike.
+- Every locked interval stays whole, and at least one of each kind of hard interval remains.
 - If two hard intervals remain and none was drawn between them, everything between them stays whole.
   If those between them have gone, what's left is a whole recovery that was drawn there between two
   such intervals. It's at least as long and as easy as the ones drawn next to each of them. (Each
   removal of rounds is tried against a check that's proved to match this rule.)
+- A session that already fits keeps every second. If trimming the easy stretches outside the hard
+  work is enough, the slot is never refused and no round goes. Trimming never takes a session below
+  its slot. A refusal names a longer time, which some safe version takes.
+- The `fit` command shortens the session that it read, with that drawing's own hard level, to the
+  slot that was asked for.
 - The number for a target is the nearest to that share of the baseline, or the client's max if it
-  would pass that. More effort never gives an easier one.
+  would pass that. More effort never gives an easier one, given that the baseline was rightly read
+  as a pace or not.
+
+## What's checked on every run
+
+- `fit` reads its new skyline back before it prints it. If that doesn't give exactly the shortened
+  intervals and the same hard level, it crashes and prints no skyline. That this never happens is
+  only tested.
 
 ## What's only tested
 
-- Reading skylines, labels and baselines, and giving each client the right copy.
+- Reading skylines, labels, slots and baselines. That includes telling a pace from a speed by its
+  unit, where a word that the program doesn't know is taken to rise with the effort.
+- That each client's copy has their own targets, flat or folded, and how the numbers are written.
 - That the printed instructions say what was folded, and that the folding is the shortest.
-- That the new skyline reads back as exactly the shortened session.
-- That `fit` finds a way when there is one, thins repeats evenly and keeps a round of each. With
-  several blocks of repeats it doesn't try every combination of cuts, so it could refuse a slot that
-  one of them would meet.
+- That the comments above a new skyline say what changed, and that it keeps the coach's title,
+  scale, rows and letters.
+- That `fit` finds a way when rounds have to go, thins repeats evenly, and then meets the time that
+  a refusal named. It's compared with an exhaustive search on one and two blocks of repeats. It
+  doesn't try every combination of cuts, so it could refuse a slot that one of them would meet.
