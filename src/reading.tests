@@ -107,6 +107,23 @@ test "a label that can't be read is refused" {
   expect refusal("hard: 95%", "hard: 95").starts_with(":1:")
 }
 
+// Ten minutes below 55%, and then a kick. As one even ramp it would be at 145% before the kick.
+const bent = `
+  150% |                    /
+  130% |                    /
+  110% |                    /
+   90% |                    /
+   70% |                    /
+   55% |////////////////////#
+   40% |#####################
+       +---------+---------+
+       0         5:00      10:00
+  `
+
+test "a ramp that bends is refused at the bend" {
+  expect read_workout(bent) fails Mistake { line: some(8), column: some(27), .. }
+}
+
 type Height = Int where 0 <= it <= 4
 
 test "every second of a drawing has its column's effort" (heights: List<Height>, last: Height) {
