@@ -1,3 +1,4 @@
+import arrays
 import ./drawing
 import ./fitting { DoesNotFit }
 
@@ -137,6 +138,72 @@ test "every second of a drawing has its column's effort" (heights: List<Height>,
   expect found.flat_map(
     interval => List.filled(interval.seconds, (Int(interval.from), Int(interval.to)))
   ) == all.flat_map(height => List.filled(3, (height * 20, height * 20)))
+}
+
+// Slashes side by side in one row, or else one stack of them.
+type Run = Int where 1 <= it <= 12
+type Stair = gentle(Run) | steep(Run)
+type Stairs = List<Stair> where 1 <= it.size <= 4
+
+// Returns where the stairs meet, as (column, height), from the ramp's left end to its right.
+fn corners(stairs: Stairs, is_up: Bool) -> List<(Int, Int)> {
+  var found: List<(Int, Int)> = [(0, 0)], column = 0, height = 0
+  for stair in stairs {
+    column += if stair is :gentle(width) { width } else { 1 }
+    height += if stair is :steep(rise) { rise } else { 1 }
+    found.push((column, height))
+  }
+
+  if is_up { found } else { found.map(((at, climbed)) => (at, height - climbed)) }
+}
+
+// Draws slashes from corner to corner. A column is a second, and a row is 10%.
+fn ramp_file(points: [(Int, Int)]) -> Text {
+  var file = ""
+  for row in reverse 1..=max(points[0].1, points[points.size - 1].1) {
+    file += "{(row * 10).zero_pad(3)}% |"
+    for at in 1..points.size {
+      ((start, left), (end, right)) = (points[at - 1], points[at])
+      slash = if left < right { "/" } else { "\\" }
+      mark = if row > max(left, right) { " " } else if row > min(left, right) { slash } else { "#" }
+      file += mark.repeat(end - start)
+    }
+
+    file += "\n"
+  }
+
+  "{file}     ++\n      1s\n"
+}
+
+// The effort that a client who follows the intervals is at, after this many seconds.
+fn effort_after(intervals: [Interval], seconds: Int) -> F64 {
+  var left = seconds
+  for interval in intervals {
+    if left <= interval.seconds {
+      return F64(interval.from) + F64((interval.to - interval.from) * left) / F64(interval.seconds)
+    }
+
+    left -= interval.seconds
+  }
+
+  panic("the time is within the workout")
+}
+
+test "a ramp is refused, or else takes a client to what's drawn, within a column or half a row" (
+  stairs: Stairs,
+  is_up: Bool,
+) {
+  points = corners(stairs, is_up)
+  found = read_workout(ramp_file(points)) catch Mistake(_) {
+    expect stairs.any(stair => stair != stairs[0])
+    return
+  }
+
+  for (column, height) in points[1..points.size - 1] {
+    drawn = F64(height * 10)
+    [before, now, after] = arrays.map([-1, 0, 1], by => effort_after(found.intervals, column + by))
+    expect (now - drawn).abs() <= 5.0 or min(before, after) <= drawn <= max(before, after)
+  }
 }
 
 const example: [u8] = embed "../examples/sprints.sky"
