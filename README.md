@@ -36,7 +36,8 @@ c = "cool-down" locked
   times as `45s`, `5m`, `1h30m` or `2:30`.
 - **`#`** fills a block from the floor up. An empty column is a rest.
 - **`/` and `\`** are ramps. A slash spans from the row below to its own. Put several side by side
-  for a gentle ramp, or stack them for a steep one.
+  for a gentle ramp, or stack them for a steep one. A ramp is straight, so for a bend, give each
+  part its own letter.
 - **Letters** under the times label the blocks above them, and go under every column of a block.
   Each letter's line may have a `"name"`, an exact time (`20s`), an exact effort (`105%`, or
   `55%-75%` for a ramp), and either `locked` or `easy`. `easy min 1m` stops trimming at a minute.

@@ -107,6 +107,13 @@ test "every pair of neighboring shapes reads back" {
   expect_reads_back(Workout { ..samples.session(""), intervals })
 }
 
+test "a ramp is drawn straight enough to read back, however wide and tall" {
+  ends = each((0, each(1..=12)), (each(1..=12), 0))
+  intervals: List<Interval> = [Interval { seconds: each(1..=25), from: ends.0, to: ends.1 }]
+  levels = List.filled_by(13, at => Effort(at))
+  expect_reads_back(Workout { ..samples.session(""), intervals, levels, scale: 1 })
+}
+
 test "neighbors that both need their time as a label don't share a letter" {
   expect_reads_back(Workout {
     ..samples.session(""),

@@ -1,6 +1,6 @@
 // Turns the text of a skyline file into a workout.
 import ./axes
-import ./labels { Label }
+import ./labels { Label, Span }
 import ./silhouette { Block, Column }
 import ./source { Line, Mistake }
 import ./units { Effort, Length }
@@ -58,7 +58,24 @@ pub fn read_workout(file: Str) -> Workout {
     }
   }
 
+  for span in spans { check_ramps(columns, span, session.levels, page.axis) }
+
   session
+}
+
+// A block becomes one even ramp, which would be far from the drawing if it had a bend in it.
+fn check_ramps(columns: [Column], span: Span, levels: [Effort], axis: Line) {
+  var start = span.start
+  for block in silhouette.blocks(columns[span.start..span.end]) {
+    if silhouette.find_bend(columns[start..start + block.width], levels) is some(bend) {
+      fail axis.mistake_at(
+        axes.corner(axis) + 1 + start + bend,
+        "this ramp bends, so straighten it, or give each part its own letter",
+      )
+    }
+
+    start += block.width
+  }
 }
 
 fn measure(block: Block, session: Workout, axis: Line) -> Interval {

@@ -125,6 +125,24 @@ test "a ramp that bends is refused at the bend" {
   expect read_workout(bent) fails Mistake { line: some(8), column: some(27), .. }
 }
 
+test "each part of a bent ramp is its own interval, once it has its own letter" {
+  found = read_workout("{bent}\n      {"a".repeat(20)}b\na =\nb =")
+  expect found.intervals
+    == [Interval { seconds: 600, from: 40, to: 55 }, Interval { seconds: 30, from: 55, to: 150 }]
+}
+
+test "a ramp that's a little uneven is still one ramp" {
+  stairs: Stairs =
+    each([:gentle(3), :gentle(5), :gentle(3)], [:gentle(6), :gentle(12)], [:gentle(1), :steep(4)])
+  expect read_workout(ramp_file(corners(stairs, each(true, false)))).intervals.size == 1
+}
+
+test "across uneven rows, a ramp may be straight by its rows or by its efforts" {
+  rows = each("90% |    ////\n10% |////####", "90% | ///////\n10% |/#######")
+  expect read_workout("{rows}\n    ++\n     1s").intervals
+    == [Interval { seconds: 8, from: 0, to: 90 }]
+}
+
 type Height = Int where 0 <= it <= 4
 
 test "every second of a drawing has its column's effort" (heights: List<Height>, last: Height) {

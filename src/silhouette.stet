@@ -1,5 +1,6 @@
 // Reads the marks of a skyline as columns, and groups the columns into blocks.
 import ./source { Line }
+import ./units { Effort }
 
 pub table Slope | mark: Ascii {
   flat          | '#'
@@ -75,4 +76,29 @@ pub fn blocks(columns: [Column]) -> List<Block> {
   }
 
   found
+}
+
+// Returns where one block's columns stray furthest from an even ramp, if that's more than a coach
+// would by drawing freehand. Where rows are uneven, it may be straight by its rows or its efforts.
+pub fn find_bend(columns: [Column], levels: [Effort]) -> Size? {
+  (width, from, to) = (columns.size, columns[0].left(), columns[columns.size - 1].right())
+  var bend: Size? = none, furthest = 0
+  for at in 1..width {
+    if columns[at] == columns[at - 1] { continue }
+
+    // These are distances from the straight line, times the width.
+    height = columns[at].left()
+    rows_off = ((height - from) * width - (to - from) * at).abs()
+    effort_off = ((levels[height] - levels[from]) * width - (levels[to] - levels[from]) * at).abs()
+
+    is_within_column =
+      rows_off <= (to - from).abs() or effort_off <= (levels[to] - levels[from]).abs()
+    is_within_half_row = rows_off * 2 <= width
+    if not (is_within_column or is_within_half_row) and rows_off > furthest {
+      bend = at
+      furthest = rows_off
+    }
+  }
+
+  bend
 }
