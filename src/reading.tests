@@ -143,6 +143,22 @@ test "across uneven rows, a ramp may be straight by its rows or by its efforts" 
     == [Interval { seconds: 8, from: 0, to: 90 }]
 }
 
+// One steady climb, of which the first three minutes are locked.
+const divided = `
+  70% |//////////
+  40% |##########
+      +---------+
+      0         5:00
+       wwwwwweeee
+
+  w = locked
+  e = easy
+  `
+
+test "letters that change partway along a row of slashes are refused" {
+  expect read_workout(divided) fails Mistake { line: some(5), column: some(12), .. }
+}
+
 type Height = Int where 0 <= it <= 4
 
 test "every second of a drawing has its column's effort" (heights: List<Height>, last: Height) {
