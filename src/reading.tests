@@ -240,6 +240,25 @@ test "a ramp is refused, or else takes a client to what's drawn, within a column
   }
 }
 
+test "letters can divide a ramp, but never change its efforts" {
+  (run, rows) = (each(1..=4), each(1..=3))
+  points = corners(List.filled(rows, Stair.gentle(run)), each(true, false))
+  (width, cut) = (run * rows, each(1..12))
+  if cut >= width { return }
+
+  plain = ramp_file(points)
+  lettered = "{plain}      {"a".repeat(cut)}{"b".repeat(width - cut)}\na =\nb = locked"
+  found = read_workout(lettered) catch Mistake(_) {
+    expect cut % run != 0
+    return
+  }
+
+  for second in 0..=width {
+    expect effort_after(found.intervals, second)
+      == effort_after(read_workout(plain).intervals, second)
+  }
+}
+
 const example: [u8] = embed "../examples/sprints.sky"
 const stray_marks = " \n#/\\|+-:=\"%09swé\t".char_list()
 
