@@ -35,7 +35,8 @@
   earlier or later, so the axis can drift from the clock.
 - Slashes that join up are one even ramp. It's refused if it bends away from a straight line by more
   than both a column and half a row, unless each part has its own letter.
-- A change of letter starts a new interval, and a slash always spans its whole row.
+- A change of letter starts a new interval. Partway along a row of slashes, it's refused unless both
+  letters give an exact effort.
 - A drawing that could be misread is refused, with its line: a floating mark, a tab, axis times that
   disagree, a letter under only part of a block, or a label that's unused or has an unknown word.
 - Only `locked` locks. The name "warm-up" doesn't, and any interval may be locked.

@@ -47,9 +47,18 @@ fn choose_scale(session: Workout) -> Scale {
 fn shape_all(intervals: [Interval], levels: [Effort], scale: Scale) -> List<Shape> {
   var shapes = intervals.map(interval => shape(interval, levels, scale))
 
-  // Blocks that would run together, and a final rest, can only be seen by their letters.
   for at, interval in intervals {
     is_last = at == intervals.size - 1
+
+    // Ramps that meet partway along a row of slashes have to say where they start and end.
+    if (at > 0 and meet_in_row(shapes[at - 1], shapes[at]))
+        or (not is_last and meet_in_row(shapes[at], shapes[at + 1])) {
+      efforts = "{interval.from}%-{interval.to}%"
+      shapes[at].label = shapes[at].label.map(label => "{label} {efforts}") else efforts
+      shapes[at].is_for_one_block = true
+    }
+
+    // Blocks that would run together, and a final rest, can only be seen by their letters.
     is_hidden = (at > 0 and runs_into(shapes[at - 1], shapes[at]))
       or if is_last { interval.peak() == 0 } else { runs_into(shapes[at], shapes[at + 1]) }
     if is_hidden and shapes[at].label is none {
@@ -63,6 +72,10 @@ fn shape_all(intervals: [Interval], levels: [Effort], scale: Scale) -> List<Shap
 
 fn runs_into(left: Shape, right: Shape) -> Bool {
   right.columns[0].continues(left.columns[left.columns.size - 1])
+}
+
+fn meet_in_row(left: Shape, right: Shape) -> Bool {
+  right.columns[0].shares_row(left.columns[left.columns.size - 1])
 }
 
 fn shape(interval: Interval, levels: [Effort], scale: Scale) -> Shape {

@@ -21,6 +21,8 @@ pub type Label {
 // A run of columns that have the same letter under them, or no letter.
 pub data Span { start: Size, end: Size, label: Label? }
 
+pub fn Span.has_exact_effort(self) -> Bool { @label is some(label) and label.efforts is not none }
+
 const separators = ascii_set(" ,")
 
 pub fn is_definition(line: Line) -> Bool {

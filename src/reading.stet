@@ -48,19 +48,32 @@ pub fn read_workout(file: Str) -> Workout {
     session.intervals.append(intervals)
   }
 
-  // Otherwise one w under a wide warm-up would quietly lock just one column of it.
-  for index in 1..spans.size {
-    at = spans[index].start
-    if (spans[index - 1].label is none or spans[index].label is none)
-        and columns[at].continues(columns[at - 1]) {
-      line = page.letters else panic("a second span comes from a line of letters")
-      fail line.mistake_at(corner + 1 + at, "a block needs a letter under every column, or none")
-    }
-  }
-
+  if page.letters is some(line) { check_letters(columns, spans, line, corner + 1) }
   for span in spans { check_ramps(columns, span, session.levels, page.axis) }
 
   session
+}
+
+// Looks at each change of letter. The first column is at position `start` of the line.
+fn check_letters(columns: [Column], spans: [Span], letters: Line, start: Int) {
+  for index in 1..spans.size {
+    (left, right) = (spans[index - 1], spans[index])
+    at = right.start
+
+    // Otherwise one w under a wide warm-up would quietly lock just one column of it.
+    if (left.label is none or right.label is none) and columns[at].continues(columns[at - 1]) {
+      fail letters.mistake_at(start + at, "a block needs a letter under every column, or none")
+    }
+
+    // Otherwise each side would climb the whole row, and one ramp would be done twice.
+    if columns[at].shares_row(columns[at - 1])
+        and not (left.has_exact_effort() and right.has_exact_effort()) {
+      fail letters.mistake_at(
+        start + at,
+        "this divides a row of slashes, so give both letters an effort, such as 40%-55%",
+      )
+    }
+  }
 }
 
 // A block becomes one even ramp, which would be far from the drawing if it had a bend in it.

@@ -159,6 +159,15 @@ test "letters that change partway along a row of slashes are refused" {
   expect read_workout(divided) fails Mistake { line: some(5), column: some(12), .. }
 }
 
+test "they're accepted once both say their efforts" {
+  half = divided.replace("locked", "locked 40%-58%")
+  expect read_workout(each(half, divided.replace("easy", "easy 58%-70%"))) fails Mistake { .. }
+  expect read_workout(half.replace("easy", "easy 58%-70%")).intervals == [
+    Interval { seconds: 180, from: 40, to: 58, role: :locked },
+    Interval { seconds: 120, from: 58, to: 70, role: :easy(0) },
+  ]
+}
+
 type Height = Int where 0 <= it <= 4
 
 test "every second of a drawing has its column's effort" (heights: List<Height>, last: Height) {
@@ -214,7 +223,8 @@ fn effort_after(intervals: [Interval], seconds: Int) -> F64 {
   var left = seconds
   for interval in intervals {
     if left <= interval.seconds {
-      return F64(interval.from) + F64((interval.to - interval.from) * left) / F64(interval.seconds)
+      weighted = interval.from * (interval.seconds - left) + interval.to * left
+      return F64(weighted) / F64(interval.seconds)
     }
 
     left -= interval.seconds

@@ -23,12 +23,13 @@ fn Column.right(self) -> Size {
   if @slope is :up { @top } else { @solid }
 }
 
-// Returns whether this column belongs to the same block as the one before it. A gentle ramp spends
-// several columns in one row.
+// Returns whether this column belongs to the same block as the one before it.
 pub fn Column.continues(self, previous: Column) -> Bool {
-  is_same_step = self == previous and @top - @solid == 1
-  @slope == previous.slope and (@left() == previous.right() or is_same_step)
+  @slope == previous.slope and (@left() == previous.right() or @shares_row(previous))
 }
+
+// A gentle ramp spends several columns in one row, so no row gives the effort between two of them.
+pub fn Column.shares_row(self, previous: Column) -> Bool { self == previous and @top - @solid == 1 }
 
 // Reads the columns from position `start` up to the last mark. `rows` are in the order of the file.
 pub fn read_columns(rows: [Line], start: Size) -> List<Column> {
