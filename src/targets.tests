@@ -30,6 +30,11 @@ test "a baseline that's unclear is refused" {
   expect parse_baseline(each("168 bpm max 188", "168 bpm, max", "168 bpm, max 188.5")) is none
 }
 
+test "a max or a range that's joined to the unit is refused, and not ignored" {
+  expect parse_baseline(each("168 bpm(max188)", "168bpm;max188", "168bpm，max188")) is none
+  expect parse_baseline(each("4:30-5:00/km", "250W-270W")) is none
+}
+
 test "a pace that's written as a plain number is refused, since it would go backward" {
   expect parse_baseline(each("95 secs/100m", "4.5 mins/km", "5 minutes/km", "5 分/km")) is none
   expect parse_baseline(each("4m30s", "4m30s/km", "4'30\"", "4’30/km", "8 mpm", "110 split"))
