@@ -35,6 +35,17 @@ test "a max or a range that's joined to the unit is refused, and not ignored" {
   expect parse_baseline(each("4:30-5:00/km", "250W-270W")) is none
 }
 
+test "however a max is written, it's obeyed or the baseline is refused" {
+  (baseline, limit) =
+    each(("168 bpm", "188"), ("12 km/h", "16.5"), ("7 level", "9.5"), ("5:00 /km", "3:45"))
+  before = each("", ",", ", ", " ", ";", "(", "-", "/", ".", "，", "\u{a0}")
+  clause =
+    "{each("max", "Max", "<", "最大")}{each("", " ", ":", "=", "\u{a0}")}{limit}{each("", ")")}"
+  if parse_baseline("{baseline}{before}{clause}") is some(found) {
+    expect found.describe_target(200).starts_with("{limit} ")
+  }
+}
+
 test "a pace that's written as a plain number is refused, since it would go backward" {
   expect parse_baseline(each("95 secs/100m", "4.5 mins/km", "5 minutes/km", "5 分/km")) is none
   expect parse_baseline(each("4m30s", "4m30s/km", "4'30\"", "4’30/km", "8 mpm", "110 split"))
