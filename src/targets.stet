@@ -1,4 +1,5 @@
 // Turns an effort into a target, from one client's baseline.
+import unicode
 import ./directions
 import ./units { Effort }
 
@@ -23,7 +24,7 @@ pub fn parse_baseline(text: Str) -> Baseline? {
   (value, rest) = text.cut(',')
   number_size = value.trim().skip(0, number_bytes)
   (number, unit) = (value.trim()[..number_size], value.trim()[number_size..].trim())
-  if unit.is_empty() or unit.words().count() > 1 { return none }
+  if not is_unit(unit) { return none }
 
   measure: Measure = if number.has(':') {
     :pace
@@ -47,6 +48,17 @@ pub fn parse_baseline(text: Str) -> Baseline? {
 }
 
 const number_bytes = ascii_set("0123456789.:")
+
+// A number in a unit can only be a distance, as in 5k or /100m. Any other, as in bpm(max188), would
+// be printed but not obeyed.
+fn is_unit(text: Str) -> Bool {
+  text.words().count() == 1 and text.split('/').all(part => {
+    after_distance = part[part.skip(0, distance_bytes)..]
+    not after_distance.char_list().any(c => unicode.is_digit(c))
+  })
+}
+
+const distance_bytes = ascii_set("0123456789.")
 
 fn Measure.parse(self, number: Str) -> Amount? {
   :output(places) = self else return Amount.of(try units.parse_time(number))

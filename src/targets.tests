@@ -31,8 +31,15 @@ test "a baseline that's unclear is refused" {
 }
 
 test "a max or a range that's joined to the unit is refused, and not ignored" {
-  expect parse_baseline(each("168 bpm(max188)", "168bpm;max188", "168bpm，max188")) is none
+  expect parse_baseline(
+    each("168 bpm(max188)", "168bpm;max188", "168bpm，max188", "168bpm，max１８８")
+  ) is none
   expect parse_baseline(each("4:30-5:00/km", "250W-270W")) is none
+}
+
+test "a unit may still name a distance" {
+  unit = each("/100m", "min/500m", "/1.5km", "/100", "5k")
+  expect target_text("2:00 {unit}, max 1:30", 200) == "1:30 {unit} max"
 }
 
 test "however a max is written, it's obeyed or the baseline is refused" {
