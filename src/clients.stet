@@ -44,3 +44,7 @@ test "a bad list is refused" {
 
   expect read_clients("\n") fails Mistake { line: none, .. }
 }
+
+test "the colon in a pace isn't taken for the one after a name" {
+  expect read_clients("Ben 7:30 mile") fails Mistake { line: some(1), .. }
+}
