@@ -48,3 +48,10 @@ test "a bad list is refused" {
 test "the colon in a pace isn't taken for the one after a name" {
   expect read_clients("Ben 7:30 mile") fails Mistake { line: some(1), .. }
 }
+
+test "no line is accepted without the colon after its name" {
+  name = each("Ben", "Lane 4", "Ben -")
+  number = each("250", "12.5", "7:30", "20:00", "1:05:00")
+  baseline = "{number}{each("", " ")}{each("W", "km/h", "/km", "km", "mile", "level")}"
+  expect read_clients("{name} {baseline}{each("", ", max 300", ", max 6:00")}") fails Mistake { .. }
+}
