@@ -55,6 +55,7 @@
 - A pace is scaled by speed, so 200% takes half the time. A pace has to be written as m:ss.
 - A plain number is refused if its unit may be a time (`secs`, `m`, `4'30"`), or is divided by
   anything but a time, `kg`, `lb` or `l`. So is m:ss with a unit such as `W` or `km/h`.
+- A colon that could be part of a time doesn't end a client's name, so `Lane 4:30 W` needs a space.
 - A unit is one word. A number in it has to start it or follow a `/`, as in `5k` or `/100m`.
 - Targets in W, bpm, rpm or spm have the baseline's decimal places. Other units get at least one.
 - Times are whole seconds and efforts are whole percents. So that nothing overflows, a time is at

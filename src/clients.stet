@@ -14,8 +14,8 @@ pub fn read_clients(file: Str) -> List<Client> {
   for line in source.lines(file) {
     if line.text.is_empty() { continue }
 
-    (name, rest) = line.text.cut(':')
-    baseline = targets.parse_baseline(rest else "") else fail line.mistake(
+    (name, rest) = cut_name(line.text)
+    baseline = targets.parse_baseline(rest) else fail line.mistake(
       "expected a line such as 'Ana: 250 W', or a pace as m:ss, as in 'Ben: 4:30 /km, max 3:10'"
     )
 
@@ -26,6 +26,15 @@ pub fn read_clients(file: Str) -> List<Client> {
 
   if clients.is_empty() { fail Mistake { message: "no clients are listed" } }
   clients
+}
+
+const digits = ascii_set("0123456789")
+
+// The colon in a time doesn't end a name, or "Ben 7:30 mile" would give Ben 7 a baseline of 30.
+fn cut_name(line: Str) -> (Str, Str) {
+  (name, some(rest)) = line.cut(':') else return (line, "")
+  is_in_time = name.bytes.last() is some(last) and last.is_digit() and rest.skip(0, digits) == 2
+  if is_in_time { (line, "") } else { (name, rest) }
 }
 
 test "each client has their own baseline" {
@@ -47,6 +56,10 @@ test "a bad list is refused" {
 
 test "the colon in a pace isn't taken for the one after a name" {
   expect read_clients("Ben 7:30 mile") fails Mistake { line: some(1), .. }
+}
+
+test "a name may still end in a number" {
+  expect read_clients(each("Lane 4: 30 W", "Lane 4:250 W", "Lane 4:7:30 /mile"))[0].name == "Lane 4"
 }
 
 test "no line is accepted without the colon after its name" {
