@@ -52,6 +52,10 @@ test "cuts that are only safe together are made together" {
   expect thinned("TrSrSbSrSrU", 1) == "TrSrU"
 }
 
+test "a set keeps the reps that there's room for, between other hard work" {
+  expect thinned("TrSrSrSrSbSrSrSrSrU", 689) == "TrSrSrSrU"
+}
+
 // Returns the least time that any safe choice of rounds leaves, by trying them all.
 fn least_possible(drawn: [Interval], steps: [Step], sites: [Site], chosen: [Choice]) -> Int? {
   site = sites.get(chosen.size) else {
