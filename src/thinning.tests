@@ -90,6 +90,27 @@ test "one block of sets gets as short as any safe choice of rounds could make it
   expect_least_possible("{each("e", "T", "Tr", "Tb")}{block}{each("e", "U", "rU", "mU", "bU")}")
 }
 
+test "no round goes from a block of sets if there's room to keep it" {
+  set = List.filled(each(2, 4), "S").join(each("r", "m", "z"))
+  block = List.filled(each(2, 3), set).join(each("r", "m", "b"))
+  drawn = samples.intervals("{each("w", "Tr", "Tb")}{block}{each("e", "rU", "mU", "bTzT")}")
+  steps = repeats.fold(drawn, 80)
+  sites = find_sites(drawn, steps, 80)
+  for slot in 300..1500 by 100 {
+    chosen = thin(drawn, steps, 80, sites, slot).choices
+    for fuller in 0..sites.size {
+      if chosen[fuller].rounds == sites[fuller].rounds { continue }
+
+      // Every safe version with more rounds in this repeat, and no fewer in any other, is too long.
+      at_least = List.filled_by(sites.size, at => {
+        Site { ..sites[at], fewest: chosen[at].rounds + if at == fuller { 1 } else { 0 } }
+      })
+
+      if least_possible(drawn, steps, at_least, []) is some(total) { expect total > slot }
+    }
+  }
+}
+
 // This isn't promised for every session, as the search doesn't try every combination of cuts.
 test "so do two blocks" {
   set = "S{each("", "r", "m")}S"
