@@ -18,6 +18,9 @@ pub data Site {
   body: Int,  // The intervals in one round.
 }
 
+// Returns whether the other repeat starts within this one's first round.
+fn Site.holds(self, other: Site) -> Bool { @starts[0] <= other.starts[0] < @starts[0] + @body }
+
 pub data Thinned { choices: List<Choice>, cut: Cut }
 
 // Lists the repeats, each before those inside it. One with nothing hard in it is a recovery if it
@@ -127,9 +130,7 @@ fn adjust(
     .filter(at => sites[at].fewest <= choices[at].rounds + change <= sites[at].rounds)
     .sorted_by(at => F64(change * (choices[at].rounds + change)) / F64(sites[at].rounds))
   for at in order {
-    for keeps_first in [true, false] {
-      var changed = copy choices
-      changed[at] = Choice { rounds: choices[at].rounds + change, keeps_first }
+    for changed in ways_to_change(sites, choices, at, change) {
       cut = remove_rounds(steps, changed)
       if safety.check(drawn, cut.kept, hard_from) and accepts(cut.kept) {
         return Thinned { choices: changed, cut }
@@ -138,6 +139,27 @@ fn adjust(
   }
 
   none
+}
+
+// Lists the ways to remove or restore a round of one repeat. One that's restored may only be safe
+// if the repeats around it and inside it keep the same end, so that's tried too.
+fn ways_to_change(sites: [Site], choices: [Choice], at: Size, change: Int) -> List<List<Choice>> {
+  var ways = List<List<Choice>>()
+  for others_follow in [false, change > 0] {
+    for keeps_first in [true, false] {
+      var changed = copy choices
+      changed[at] = Choice { rounds: choices[at].rounds + change, keeps_first }
+      for other, site in sites {
+        if others_follow and (site.holds(sites[at]) or sites[at].holds(site)) {
+          changed[other].keeps_first = keeps_first
+        }
+      }
+
+      ways.push_unique(changed)
+    }
+  }
+
+  ways
 }
 
 // Cuts a repeat and all those inside it to one round. That can be safe when no single cut is, as
@@ -158,7 +180,7 @@ fn collapse(
     if choices[at].rounds == outer.fewest { continue }
 
     // The repeats that are nested in one come straight after it in the list.
-    inner_count = sites[at + 1..].count(site => site.starts[0] < outer.starts[0] + outer.body)
+    inner_count = sites[at + 1..].count(site => outer.holds(site))
     for last in reverse at..=at + inner_count {
       for keeps_first in [true, false] {
         var changed = copy choices
