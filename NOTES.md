@@ -3,7 +3,8 @@
 ## Open questions about the spec
 
 - **What is hard?** The spec doesn't say. Here it's an interval that reaches 80% of baseline,
-  unless the drawing sets another level. The default is low on purpose, as it protects more.
+  unless the drawing sets another level. The default is low on purpose, as it protects more. Below
+  it nothing is protected: four efforts at 75% can lose all of the easy time between them.
 - **What is the recovery between two hard intervals once those between them are gone?** Here it's one
   that was drawn there between two intervals just like them, and it's whole. It also has to be as
   long and as easy as both the one drawn after the first and the one drawn before the second. A
@@ -14,7 +15,13 @@
   any easy stretch raises that. It covers each interval and each recovery.
 - **Which units may a baseline have?** The spec doesn't list them. Here a word that the program
   doesn't know, such as `level`, is accepted, and more of it is taken to be harder. That would be
-  backward for a word that means a time, such as one in another language with no `/` after it.
+  backward for a time or a pace that it doesn't recognize, such as `95 Sekunden` or `7.5 mile`. The
+  alternative is to accept only listed units.
+- **What does a ramp do across uneven rows?** Here one that's straight on the page rises evenly from
+  end to end. So over rows of 40%, 50%, 60% and 150%, it's at 113% where it crosses the 60% line.
+  The alternative is to refuse it, or to start a new ramp at each row.
+- **May a label's time be far from its block's width?** Here it may, so `400m` on a sprint is taken
+  as 400 minutes, though a runner would mean meters. The alternative is to limit the difference.
 
 ## Rules that must always hold
 
@@ -39,13 +46,15 @@
   letters give an exact effort.
 - A drawing that could be misread is refused, with its line: a floating mark, a tab, axis times that
   disagree, a letter under only part of a block, or a label that's unused or has an unknown word.
+- Letters that run past the last mark add a rest, with that label.
 - Only `locked` locks. The name "warm-up" doesn't, and any interval may be locked.
 - A stretch can't be both easy and hard. A ramp is hard if either of its ends is.
 - Intervals only fold together if their names and marks match too.
 - Up to three intervals can go between rounds. None may be hard, and each is easier than the round's
   peak.
-- A nested repeat is cut the same way in every set. Time that's freed by removing a round goes back
-  to the easy stretches, which share a cut in proportion to what each can spare.
+- A nested repeat loses the same number of rounds in every set. Time that's freed by removing a
+  round goes back to the easy stretches, which share a cut in proportion to what each can spare, in
+  whole columns. So those in the rounds of a repeat can end up with different lengths.
 - A repeat with nothing hard in it loses no rounds if it's drawn between hard intervals.
 - A trimmed ramp keeps the efforts at both of its ends.
 - An easy stretch's `min` limits trimming. It can still go along with a round that it's part of.

@@ -118,7 +118,8 @@ crash.
 - A shortened session fits its slot. It's made of the original intervals, in order, with none longer
   and no effort changed.
 - Nothing goes but whole rounds of a repeat, with what's between them, and time from stretches that
-  are marked easy, down to their `min`. Every repeat keeps a round, and its sets stay alike.
+  are marked easy, down to their `min`. Every repeat keeps a round, and all of its sets keep the
+  same number of reps.
 - Every locked interval stays whole, and at least one of each kind of hard interval remains.
 - If two hard intervals remain and none was drawn between them, everything between them stays whole.
   If those between them have gone, what's left is a whole recovery that was drawn there between two
@@ -143,10 +144,12 @@ crash.
 
 - Reading skylines, labels, slots and baselines. That includes telling a pace from a speed by its
   unit, where a word that the program doesn't know is taken to rise with the effort.
+- That `steps` folds the session that it read.
 - That each client's copy has their own targets, flat or folded, and how the numbers are written.
 - That the printed instructions say what was folded, and that the folding is the shortest.
 - That the comments above a new skyline say what changed, and that it keeps the coach's title,
   scale, rows and letters.
-- That `fit` finds a way when rounds have to go, thins repeats evenly, and then meets the time that
-  a refusal named. It's compared with an exhaustive search on one and two blocks of repeats. It
-  doesn't try every combination of cuts, so it could refuse a slot that one of them would meet.
+- That `fit` finds a way when rounds have to go, removes no more of them than it has to, thins
+  repeats evenly, and meets the time that a refusal named. It's compared with an exhaustive search
+  on one and two blocks of repeats. It doesn't try every combination of cuts, so it could refuse a
+  slot that one of them would meet, or drop a round that one would keep.
