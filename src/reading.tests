@@ -1,4 +1,3 @@
-import arrays
 import ./drawing
 import ./fitting { DoesNotFit }
 
@@ -245,7 +244,9 @@ test "a ramp is refused, or else takes a client to what's drawn, within a column
 
   for (column, height) in points[1..points.size - 1] {
     drawn = F64(height * 10)
-    [before, now, after] = arrays.map([-1, 0, 1], by => effort_after(found.intervals, column + by))
+    before = effort_after(found.intervals, column - 1)
+    now = effort_after(found.intervals, column)
+    after = effort_after(found.intervals, column + 1)
     expect (now - drawn).abs() <= 5.0 or min(before, after) <= drawn <= max(before, after)
   }
 }
