@@ -172,6 +172,34 @@ test "a pace that would go backward is refused, and nobody's copy is written" wi
   })
 }
 
+test "a runner is never told to sprint slower than they jog" with scenarios {
+  baseline = each("7.30 mile", "4.5 km", "95 Sekunden")
+  with_tool(() => {
+    found = run_command("steps sprints -c -", input: "Ana: 250 W\nBen: {baseline}\n")
+    expect found.exit_code == 2 and found.stdout == ""
+    expect found.stderr.starts_with("skyline: -:2: ") and found.stderr.contains("m:ss")
+  })
+}
+
+test "a pace may have any other word, and a listed unit any case" with scenarios {
+  short = "title: Short\n150% |    ##\n 40% |########\n     +---------+\n     0         5:00\n"
+  expected = printed(`
+    Short, 4:00, for Ben (100% is 7:30 mile)
+      2:00 at 18:45 mile
+      1:00 at 5:00 mile
+      1:00 at 18:45 mile
+
+    Short, 4:00, for Dee (100% is 12.0 Level)
+      2:00 at 4.8 Level
+      1:00 at 18.0 Level
+      1:00 at 4.8 Level
+    `)
+  with_tool(() => {
+    write_file("short", short)
+    expect run_command("steps short -c -", input: "Ben: 7:30 mile\nDee: 12 Level\n") == expected
+  })
+}
+
 test "one client can be picked" with scenarios {
   with_tool(() => {
     written = run_command("steps sprints --clients clients --only chloé").stdout
