@@ -47,6 +47,13 @@ pub fn parse_baseline(text: Str) -> Baseline? {
   baseline
 }
 
+// A unit that could be read both ways would send one of these two clients backward.
+pub proof fn a_unit_runs_one_way(text: Str, other_text: Str) {
+  claim if (parse_baseline(text), parse_baseline(other_text)) is (some(one), some(other)) {
+    if one.unit == other.unit { (one.measure is :pace) == (other.measure is :pace) }
+  }
+}
+
 const number_bytes = ascii_set("0123456789.:")
 
 // A number in a unit can only be a distance, as in 5k or /100m. Any other, as in bpm(max188), would

@@ -84,3 +84,34 @@ test "a power or a heart rate is a whole number, and isn't a pace" {
   expect target_text("150.5 {unit}", 55) == "82.8 {unit}"
   expect parse_baseline("2:30 {unit}") is none
 }
+
+// This is the owner's list, which is kept apart from the program's.
+const listed =
+  "W watt watts hp bpm rpm spm kph kmh mph kg lb lbs reps steps cal kcal METs RPE level % °"
+
+fn expect_runs_one_way(word: Str) {
+  if listed.words().any(unit => unit.equals_no_case_ascii(word)) {
+    expect target_text("12.0 {word}", 150) == "18.0 {word}"
+    expect parse_baseline("4:30 {word}") is none
+  } else {
+    expect parse_baseline("12 {word}") is none and parse_baseline("7.30 {word}") is none
+    expect target_text("4:30 {word}", 150) == "3:00 {word}"
+  }
+}
+
+test "only a listed unit rises, in any case, and a word that's merely like one is a pace" {
+  unit = each(listed.words().list())
+  for word in ["{unit}", unit.lower_ascii(), unit.upper_ascii()] {
+    expect_runs_one_way(word)
+    for like in ["{word}s", "{word}.", "k{word}", "{word.first_bytes(2)}"] {
+      expect_runs_one_way(like)
+    }
+  }
+}
+
+type Letter = u8 where 'a' <= it <= 'z'
+type Word = List<Letter> where 1 <= it.size <= 8
+
+test "any word is a pace, unless it's listed" (word: Word) {
+  expect_runs_one_way(each("", "é", "分") + word.map(letter => "{Char(letter)}").join(""))
+}
