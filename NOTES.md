@@ -13,10 +13,6 @@
   it's their recovery. So only easy stretches before the first and after the last are trimmed.
 - **Does "never raises the effort" cover the session's average?** Here it doesn't, since trimming
   any easy stretch raises that. It covers each interval and each recovery.
-- **Which units may a baseline have?** The spec doesn't list them. Here a word that the program
-  doesn't know, such as `level`, is accepted, and more of it is taken to be harder. That would be
-  backward for a time or a pace that it doesn't recognize, such as `95 Sekunden` or `7.5 mile`. The
-  alternative is to accept only listed units.
 - **What does a ramp do across uneven rows?** Here one that's straight on the page rises evenly from
   end to end. So over rows of 40%, 50%, 60% and 150%, it's at 113% where it crosses the 60% line.
   The alternative is to refuse it, or to start a new ramp at each row.
@@ -31,7 +27,8 @@
 4. A locked warm-up or cool-down always stays whole.
 5. A shortened session fits its slot, or I'm told that it can't.
 6. The new skyline reads back as exactly the shortened session, with the same hard level.
-7. A client's targets come from their own baseline, and more effort never gives an easier target.
+7. A client's targets come from their own baseline, and more effort never gives an easier target. A
+   baseline that doesn't say which way it runs is refused.
 8. Shortening removes only whole rounds and time from easy stretches. Every repeat keeps a round,
    and no kind of hard interval disappears.
 9. A slot that trimming alone can meet is never refused, and costs no round.
@@ -62,10 +59,11 @@
 - A redrawn skyline keeps the coach's scale, rows and letters, but not their comments. Its scale is
   made coarser if its time would need more columns than both 120 and the original.
 - A pace is scaled by speed, so 200% takes half the time. A pace has to be written as m:ss.
-- A plain number is refused if its unit may be a time (`secs`, `m`, `4'30"`), or is divided by
-  anything but a time, `kg`, `lb` or `l`. So is m:ss with a unit such as `W` or `km/h`.
+- A unit is a rate if it's divided only by times, `kg`, `lb` or `l`, and doesn't start with what may
+  be a time (`secs/kg`). The `m` of `m/s` is meters.
 - A colon that could be part of a time doesn't end a client's name, so `Lane 4:30 W` needs a space.
 - A unit is one word. A number in it has to start it or follow a `/`, as in `5k` or `/100m`.
-- Targets in W, bpm, rpm or spm have the baseline's decimal places. Other units get at least one.
+- Targets in W, watts, bpm, rpm or spm have the baseline's decimal places. Other units, even `watt`,
+  get at least one.
 - Times are whole seconds and efforts are whole percents. So that nothing overflows, a time is at
   most a billion seconds, an effort a million percent, and a baseline a billion of its last place.

@@ -67,6 +67,11 @@ A `between` line isn't done after the last round. `--flat` lists every interval 
 as `Ana: 250 W`, `Ben: 4:30 /km` and `Chloé: 168 bpm, max 188`. Write a pace as m:ss,
 so 95 seconds for 100 m is `1:35 /100m`.
 
+A plain number needs a rate, such as `km/h`, `m/s` or `W/kg`, or one of these units, in any letter
+case: `W`, `watt`, `watts`, `hp`, `bpm`, `rpm`, `spm`, `kph`, `kmh`, `mph`, `kg`, `lb`, `lbs`,
+`reps`, `steps`, `cal`, `kcal`, `METs`, `RPE`, `level`, `%`, `°`. A pace can have any unit but those.
+So `7:30 mile` is accepted, and `7.30 mile` and `4:30 W` are refused.
+
 ## Fit a shorter slot
 
 `fit` trims the easy stretches, and removes rounds if that isn't enough.
@@ -110,8 +115,8 @@ over 1 GB.
 
 ## What's proved
 
-The proofs start from the intervals and baselines that were read, and cover runs that end without a
-crash.
+The proofs cover runs that end without a crash. All but the last start from the intervals and
+baselines that were read.
 
 - Unfolding the repeats gives exactly the intervals that were read, to the second. Nothing hard is
   put between rounds. This stops before the instructions are written as text.
@@ -133,6 +138,7 @@ crash.
 - The number for a target is the nearest to that share of the baseline, or the client's max if it
   would pass that. More effort never gives an easier one, given that the baseline was rightly read
   as a pace or not.
+- No spelling of a unit is read as a pace for one client, and as rising with the effort for another.
 
 ## What's checked on every run
 
@@ -142,8 +148,8 @@ crash.
 
 ## What's only tested
 
-- Reading skylines, labels, slots and baselines. That includes telling a pace from a speed by its
-  unit, where a word that the program doesn't know is taken to rise with the effort.
+- Reading skylines, labels, slots and baselines. That includes which units go with a pace, and
+  which with a plain number.
 - That `steps` folds the session that it read.
 - That each client's copy has their own targets, flat or folded, and how the numbers are written.
 - That the printed instructions say what was folded, and that the folding is the shortest.

@@ -1,5 +1,6 @@
 // Reads a coach's list of clients, which has a line such as "Ana: 250 W" for each.
 import unicode
+import ./directions
 import ./source { Mistake }
 import ./targets { Baseline }
 
@@ -15,10 +16,7 @@ pub fn read_clients(file: Str) -> List<Client> {
     if line.text.is_empty() { continue }
 
     (name, rest) = cut_name(line.text)
-    baseline = targets.parse_baseline(rest) else fail line.mistake(
-      "expected a line such as 'Ana: 250 W', or a pace as m:ss, as in 'Ben: 4:30 /km, max 3:10'"
-    )
-
+    baseline = targets.parse_baseline(rest) else fail line.mistake(baseline_hint())
     if name.is_blank() { fail line.mistake("this client has no name") }
     if not names.add(unicode.name_key(name)) { fail line.mistake("{name.trim()} is listed twice") }
     clients.push(Client { name: name.trim(), baseline })
@@ -26,6 +24,12 @@ pub fn read_clients(file: Str) -> List<Client> {
 
   if clients.is_empty() { fail Mistake { message: "no clients are listed" } }
   clients
+}
+
+fn baseline_hint() -> Text {
+  "expected a line such as 'Ana: 250 W', or a pace as m:ss, as in 'Ben: 4:30 /km, max 3:10'. "
+    + "A plain number needs a rate such as km/h, or one of these units: "
+    + directions.rising_units.join(", ")
 }
 
 const digits = ascii_set("0123456789")

@@ -2,24 +2,22 @@
 // speed would get easier as the effort rose.
 import unicode
 
-pub type Direction =
-  | rising   // A power, a speed or a rate, such as W or km/h.
-  | unclear  // It may be a pace, such as secs/100m, so a plain number can't be trusted with it.
-  | unknown  // A word such as "level". The way that its number is written decides.
+// More of each of these is harder. Any other word could run either way, so it needs a pace as m:ss.
+pub const rising_units = [
+  "W", "watt", "watts", "hp", "bpm", "rpm", "spm", "kph", "kmh", "mph", "kg", "lb", "lbs", "reps",
+  "steps", "cal", "kcal", "METs", "RPE", "level", "%", "°",
+]
 
-pub fn of_unit(unit: Str) -> Direction {
+// Returns whether this is a listed unit, or a rate such as km/h.
+pub fn is_rising(unit: Str) -> Bool {
   lower = unit.lower_ascii()
-  (quantity, some(divisors)) = lower.cut('/') else {
-    if rising_units.has(lower) { return :rising }
-    return if may_be_time(lower) { :unclear } else { :unknown }
-  }
+  (quantity, some(divisors)) =
+    lower.cut('/') else return rising_units.any(listed => unit.equals_no_case_ascii(listed))
 
   // Distances have too many spellings to list, so it's the safe divisors that are listed.
   is_rate = divisors.split('/').all(divisor => is_time(divisor) or divisor is "kg" | "lb" | "l")
-  if is_rate and (quantity == "m" or not may_be_time(quantity)) { :rising } else { :unclear }
+  is_rate and (quantity == "m" or not may_be_time(quantity))
 }
-
-const rising_units = ["w", "watts", "bpm", "rpm", "spm", "kph", "mph"]
 
 fn is_time(word: Str) -> Bool {
   word.trim_suffix(".") is "s" | "sec" | "secs" | "second" | "seconds" | "min" | "mins" | "minute"

@@ -164,6 +164,8 @@ test "every copy is the coach's, with that client's own targets" (squad: Squad, 
 
 test "a pace that would go backward is refused, and nobody's copy is written" with scenarios {
   hint = "expected a line such as 'Ana: 250 W', or a pace as m:ss, as in 'Ben: 4:30 /km, max 3:10'"
+    + ". A plain number needs a rate such as km/h, or one of these units: W, watt, watts, hp, bpm, "
+    + "rpm, spm, kph, kmh, mph, kg, lb, lbs, reps, steps, cal, kcal, METs, RPE, level, %, °"
   with_tool(() => {
     expect run_command("steps hill -c -", input: "Ana: 250 W\nA: 95 secs/100m")
       == refused(2, "-:2: {hint}")

@@ -33,10 +33,8 @@ pub fn parse_baseline(text: Str) -> Baseline? {
     :output(try Places.of(max((number.cut('.').1 else "").size, least_places)))
   }
 
-  // The targets for "95 secs/100m" or "4:30 km/h" would go backward.
-  if (measure, directions.of_unit(unit)) is (:output(_), :unclear) | (:pace, :rising) {
-    return none
-  }
+  // The targets for "7.30 mile" or "4:30 km/h" would go backward.
+  if (measure is :output(_)) != directions.is_rising(unit) { return none }
 
   var baseline = Baseline { measure, amount: try measure.parse(number), unit }
   if rest is some(clause) {

@@ -73,9 +73,10 @@ test "a speed, a rate or a load rises with the effort" {
   expect parse_baseline("4:30 {unit}") is none
 }
 
-test "so does a word that has nothing to do with time" {
-  unit = each("kg", "level", "steps", "METs", "hp", "%", "°", "Вт")
+test "so does a listed word, but no other" {
+  unit = each("kg", "level", "steps", "METs", "hp", "%", "°", "watt")
   expect target_text("12 {unit}", 150) == "18.0 {unit}"
+  expect parse_baseline("12 Вт") is none
 }
 
 test "a power or a heart rate is a whole number, and isn't a pace" {
