@@ -342,6 +342,58 @@ test "fitting a skyline twice does no harm, at any hard level" (
   })
 }
 
+const track = `
+  title: Track
+  110% |          ###    ###    ###    ###
+   60% |#####################################
+       +---------+---------+---------+---------+
+       0         5:00
+        wwwwwwwwwwrrr    rrr    rrr    rrreee
+
+  w = "warm-up" locked
+  r = 400m
+  e = easy
+  `
+
+test "four 400s don't take more than a day" with scenarios {
+  message = "-:9: m means minutes, and 400m is over ten times the 1:30 that's drawn. "
+    + `Write 6:40:00 if you meant that, or put a distance in the name, as in "400m"`
+  with_tool(() => {
+    for command in ["steps -", "fit - 30h"] {
+      expect run_command(command, input: track) == refused(2, message)
+    }
+  })
+}
+
+const ride = `
+  title: Ride
+  95% |    ###
+  60% |#########
+      +---------+
+      0         5:00
+       wwwwrrrcc
+
+  w = "warm-up" 20m
+  r = "400m" 15m
+  c = "ride home" 1h30m
+  `
+
+test "a label's minutes may be ten times its block's width, and no more" with scenarios {
+  expected = printed(`
+    Ride, 2:05:00
+      20:00 at 60% - warm-up
+      15:00 at 95% - 400m
+      1:30:00 at 60% - ride home
+    `)
+  with_tool(() => {
+    expect run_command("steps -", input: ride) == expected
+    expect run_command("steps -", input: run_command("fit - 3h", input: ride).stdout) == expected
+
+    found = run_command("fit - 3h", input: ride.replace("15m", "16m"))
+    expect found.exit_code == 2 and found.stdout == "" and found.stderr.starts_with("skyline: -:9:")
+  })
+}
+
 test "input that can't be read is reported with its place" with scenarios {
   with_tool(() => {
     expect run_command("steps x") == refused(2, `"x": no such file or folder`)
