@@ -107,6 +107,53 @@ test "a label that can't be read is refused" {
   expect refusal("hard: 95%", "hard: 95").starts_with(":1:")
 }
 
+type Width = Int where 1 <= it <= 12
+type ColumnSeconds = Int where 1 <= it <= 90
+type Shape = level | ramp | rest
+data Rep { shape: Shape, width: Width }
+type Reps = List<Rep> where 1 <= it.size <= 3
+
+// Draws each rep after a taller column, with an r under it. The label is on line 6.
+fn reps_file(reps: [Rep], scale: Int, label: Str) -> Text {
+  var top = "", bottom = "", letters = ""
+  for rep in reps {
+    top += "#" + " ".repeat(rep.width)
+    bottom += "#" + ["#", "/", " "][Int(rep.shape)].repeat(rep.width)
+    letters += " " + "r".repeat(rep.width)
+  }
+
+  "90% |{top}\n50% |{bottom}\n    ++\n     {scale}s\n     {letters}\nr = {label}"
+}
+
+fn rep_seconds(file: Str) -> List<Int> {
+  read_workout(file).intervals.filter(it => it.from != 90).map(it => Int(it.seconds))
+}
+
+test "a time that could be meters never makes a block or a rest over ten times as long" (
+  reps: Reps,
+  scale: ColumnSeconds,
+) {
+  // These are on both sides of each rep's limit.
+  minutes = max(each(reps).width * scale / 6 + each(0, 1, 400), 1)
+  file = reps_file(reps, scale, each("{minutes}m", "\"rep\" locked, 0{minutes}m"))
+  if reps.all(rep => minutes * 60 <= rep.width * scale * 10) {
+    expect rep_seconds(file) == List.filled(reps.size, minutes * 60)
+  } else {
+    expect read_workout(file) fails Mistake { line: some(6), .. }
+  }
+}
+
+test "a time that can't be meters may be any length" {
+  time = each("6:40:00", "400:00", "6h40m", "0h400m", "400m0s", "24000s", "\"400m\" 24000s")
+  expect rep_seconds(reps_file([Rep { shape: each(Shape.all), width: 1 }], 1, time)) == [24000]
+}
+
+test "a min in minutes isn't limited by its block's width" {
+  file = reps_file([Rep { shape: :level, width: 1 }], 1, "7h easy min 400m")
+  expect read_workout(file).intervals[1]
+    == Interval { seconds: 25200, from: 50, to: 50, role: :easy(24000) }
+}
+
 // Ten minutes below 55%, and then a kick. As one even ramp it would be at 145% before the kick.
 const bent = `
   150% |                    /
