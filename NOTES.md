@@ -16,8 +16,6 @@
 - **What does a ramp do across uneven rows?** Here one that's straight on the page rises evenly from
   end to end. So over rows of 40%, 50%, 60% and 150%, it's at 113% where it crosses the 60% line.
   The alternative is to refuse it, or to start a new ramp at each row.
-- **May a label's time be far from its block's width?** Here it may, so `400m` on a sprint is taken
-  as 400 minutes, though a runner would mean meters. The alternative is to limit the difference.
 
 ## Rules that must always hold
 
@@ -37,6 +35,8 @@
 
 - The time axis is a scale. A label's exact time replaces its block's width, and what follows moves
   earlier or later, so the axis can drift from the clock.
+- A label's time such as `400m` is held to ten times the width of each block or rest that it labels.
+  Exactly ten times is accepted. A `min`, a slot and the time axis have no such limit.
 - Slashes that join up are one even ramp. It's refused if it bends away from a straight line by more
   than both a column and half a row, unless each part has its own letter.
 - A change of letter starts a new interval. Partway along a row of slashes, it's refused unless both

@@ -6,7 +6,7 @@
 //   e = easy min 1m
 import unicode
 import ./source { Line }
-import ./units { Effort, Length, Seconds }
+import ./units { Effort, Length, Seconds, clock }
 import ./workout { Interval, Role }
 
 pub type Label {
@@ -15,6 +15,7 @@ pub type Label {
   name: Text = "",
   role: Role = :ordinary,
   seconds: Length? = none,
+  may_be_meters: Bool = false,  // Its time is only a number and m.
   efforts: (Effort, Effort)? = none,
 }
 
@@ -98,6 +99,7 @@ fn read_label(key: Char, line: Line, meaning: Str) -> Label {
       label.efforts = read_efforts(line, word)
     } else if word[0].is_digit() and not word.ends_with("%") and label.seconds is none {
       label.seconds = read_time(line, word)
+      label.may_be_meters = word.strip_suffix("m")?.parse_digits(10) is not none
     } else {
       fail line.mistake(
         "unexpected '{word}': a label has a \"name\", a time, an effort, and locked or easy"
@@ -127,10 +129,22 @@ fn read_efforts(line: Line, word: Str) -> (Effort, Effort) {
   fail line.mistake("expected an effort such as 105% or 55%-75%, not '{word}'")
 }
 
+// A runner's 400m is meters, which shows as a time that's far longer than the seconds `drawn`.
+pub fn Label.check_minutes(self, drawn: Int) {
+  if @may_be_meters and @seconds is some(seconds) and seconds > drawn * 10 {
+    word = "{seconds / 60}m"
+    fail @line.mistake(
+      "m means minutes, and {word} is over ten times the {clock(drawn)} that's drawn. "
+        + "Write {clock(seconds)} if you meant that, or put a distance in the name, as in \"{word}\""
+    )
+  }
+}
+
 // Puts the label on the intervals above one run of its letter.
 pub fn Label.apply(self, edit intervals: List<Interval>, hard_from: Effort) {
   has_minimum = @role is :easy(minimum) and minimum > 0
   if intervals.size > 1 and (@seconds is not none or @efforts is not none or has_minimum) {
+    @check_minutes(workout.total_seconds(intervals))  // A distance needs other advice than this.
     fail @line.mistake("a time or an effort is for one block, but this letter runs under several")
   }
 

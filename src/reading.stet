@@ -51,6 +51,11 @@ pub fn read_workout(file: Str) -> Workout {
   if page.letters is some(line) { check_letters(columns, spans, line, corner + 1) }
   for span in spans { check_ramps(columns, span, session.levels, page.axis) }
 
+  // This comes last, since only now is each run of a timed letter known to be one whole block.
+  for span in spans {
+    if span.label is some(label) { label.check_minutes((span.end - span.start) * session.scale) }
+  }
+
   session
 }
 

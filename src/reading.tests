@@ -98,6 +98,15 @@ test "a label that doesn't suit its block is refused" {
   expect refusal("min 45s", "min 61s").contains("longer than the stretch")
 }
 
+test "meters under several blocks get the same advice, but a misplaced letter keeps its own" {
+  expect refusal("\", locked", "\" 400m").starts_with(":8: m means minutes")
+  expect refusal("\", locked", "\" 20m").contains("runs under several")
+  expect read_workout("5% |###\n   +-+\n     1m\n    w\nw = 10m") fails Mistake {
+    line: some(4),
+    ..,
+  }
+}
+
 test "a label that can't be read is refused" {
   expect refusal("20s", each("0s", "20", "20s 30s", "min", "min 5s", "9%%", "\""))
     .starts_with(":9:")
