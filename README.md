@@ -119,7 +119,7 @@ over 1 GB.
 
 ## What's proved
 
-The proofs cover runs that end without a crash. All but the last start from the intervals and
+The proofs cover runs that end without a crash. All but the last two start from the intervals and
 baselines that were read.
 
 - Unfolding the repeats gives exactly the intervals that were read, to the second. Nothing hard is
@@ -143,6 +143,8 @@ baselines that were read.
   would pass that. More effort never gives an easier one, given that the baseline was rightly read
   as a pace or not.
 - No spelling of a unit is read as a pace for one client, and as rising with the effort for another.
+- A `locked` or `easy` label marks every interval that it's put on, however many there are. Reading
+  that word, and finding the intervals above its letter, are only tested.
 
 ## What's checked on every run
 

@@ -142,6 +142,12 @@ pub fn Label.check_minutes(self, drawn: Int) {
 
 // Puts the label on the intervals above one run of its letter.
 pub fn Label.apply(self, edit intervals: List<Interval>, hard_from: Effort) {
+  // A lock covers all of them, however many there are.
+  claim intervals.size == (old intervals).size
+  claim if succeeds {
+    every interval in intervals { interval.role == @role }
+  }
+
   has_minimum = @role is :easy(minimum) and minimum > 0
   if intervals.size > 1 and (@seconds is not none or @efforts is not none or has_minimum) {
     @check_minutes(workout.total_seconds(intervals))  // A distance needs other advice than this.

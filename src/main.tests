@@ -256,6 +256,27 @@ test "a slot that's long enough, too short or not a time" with scenarios {
   })
 }
 
+const openers = `
+  title: Openers
+  120% |    #  #  #
+  100% |    #  #  #    ####  ####
+   50% |###########################
+       +---------+---------+---------+
+       0         5:00
+        wwwwwwwwwwwwwww
+
+  w = "warm-up" locked
+  `
+
+test "a locked warm-up keeps all of its openers" with scenarios {
+  with_tool(() => {
+    expect run_command("fit - 10m", input: openers)
+      == refused(1, "this can't fit in 10:00: the shortest safe version found is 10:30")
+    expect reading.read_workout(run_command("fit - 10:30", input: openers).stdout).intervals[..7]
+      == reading.read_workout(openers).intervals[..7]
+  })
+}
+
 // At the usual level nothing here is hard, so the float could be trimmed like the spin.
 const tempo = `
   hard: 70%

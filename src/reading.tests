@@ -1,5 +1,6 @@
 import ./drawing
 import ./fitting { DoesNotFit }
+import ./workout { Role }
 
 const steady = `
   title: Steady | 1: base
@@ -74,6 +75,17 @@ test "labels name, lock and split blocks, and give exact times and efforts" {
     Interval { seconds: 60, from: 50, to: 50, role: :locked },
     Interval { seconds: 30, from: 0, to: 0 },
   ]
+}
+
+test "a letter gives its name and mark to every block that it runs under" {
+  pairs = each(1, 2, 3, 10, 100)
+  (mark, role) = each(("locked", Role.locked), ("easy", Role.easy(0)))
+  (top, bottom, letters) = ("# ".repeat(pairs), "##".repeat(pairs), "ww".repeat(pairs))
+  file = "70% |{top}\n50% |{bottom}\n    ++\n     1s\n     {letters}\nw = \"openers\" {mark}"
+  expect read_workout(file).intervals
+    == [70, 50]
+      .map(effort => Interval { seconds: 1, from: effort, to: effort, name: "openers", role })
+      .repeat(pairs)
 }
 
 // Returns why the file is refused after one edit.
