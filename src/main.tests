@@ -415,6 +415,22 @@ test "a label's minutes may be ten times its block's width, and no more" with sc
   })
 }
 
+test "a ramp that bends after a flat block is refused" with scenarios {
+  kick = `
+    title: Kick
+    150% |              /
+    100% |              /
+     55% |    //////////#
+     40% |###############
+         +---------+---------+
+         0         10:00
+    `
+  with_tool(() => {
+    expect run_command("steps -", input: kick)
+      == refused(2, "-:6:21: this ramp bends, so straighten it, or give each part its own letter")
+  })
+}
+
 test "input that can't be read is reported with its place" with scenarios {
   with_tool(() => {
     expect run_command("steps x") == refused(2, `"x": no such file or folder`)

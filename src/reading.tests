@@ -88,11 +88,13 @@ test "a letter gives its name and mark to every block that it runs under" {
       .repeat(pairs)
 }
 
-// Returns why the file is refused after one edit.
-fn refusal(before: Str, after: Str) -> Text {
-  _ = read_workout(labeled.replace(before, after)) catch mistake { return mistake.describe("") }
+fn verdict(file: Str) -> Text {
+  _ = read_workout(file) catch mistake { return mistake.describe("") }
   "accepted"
 }
+
+// Returns why the file is refused after one edit.
+fn refusal(before: Str, after: Str) -> Text { verdict(labeled.replace(before, after)) }
 
 test "a lock that wouldn't hold is refused" {
   expect refusal("c = locked", "c = lockd").starts_with(":11: unexpected 'lockd'")
@@ -190,6 +192,24 @@ const bent = `
 
 test "a ramp that bends is refused at the bend" {
   expect read_workout(bent) fails Mistake { line: some(8), column: some(27), .. }
+}
+
+test "a bend is found wherever its ramp comes, among blocks and among letters" {
+  // These go on the bottom row, after a slash and a rest that may have other letters.
+  before = each("##", "  ", "\\\\", "# //#")
+  after = each("", "##", " //")
+  rows = bent.lines()[..7].map(row => {
+    if row.starts_with(" 40%") {
+      row.replace("|", "|\\ {before}") + after
+    } else {
+      row.replace("|", "|  {" ".repeat(before.size)}")
+    }
+  })
+
+  rest = "b".repeat(before.size + 21 + after.size)
+  letters = each("", "bb{rest}\nb = locked", "aa{rest}\na =\nb =", "a\na =")
+  file = "{rows.join("\n")}\n     ++\n      1s\n      {letters}"
+  expect verdict(file).starts_with(":8:{29 + before.size}: this ramp bends")
 }
 
 test "each part of a bent ramp is its own interval, once it has its own letter" {
