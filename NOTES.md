@@ -2,26 +2,23 @@
 
 ## Open questions about the spec
 
-- **What is hard?** The spec doesn't say. Here it's an interval that reaches 80% of baseline,
-  unless the drawing sets another level. The default is low on purpose, as it protects more. Below
-  it nothing is protected: four efforts at 75% can lose all of the easy time between them.
-- **What is the recovery between two hard intervals once those between them are gone?** Here it's one
-  that was drawn there between two intervals just like them, and it's whole. It also has to be as
-  long and as easy as both the one drawn after the first and the one drawn before the second. A
-  round that can't go without breaking that stays.
-- **May a stretch that's marked easy be trimmed between two hard intervals?** Here it may not, since
-  it's their recovery. So only easy stretches before the first and after the last are trimmed.
-- **Does "never raises the effort" cover the session's average?** Here it doesn't, since trimming
-  any easy stretch raises that. It covers each interval and each recovery.
-- **What does a ramp do across uneven rows?** Here one that's straight on the page rises evenly from
-  end to end. So over rows of 40%, 50%, 60% and 150%, it's at 113% where it crosses the 60% line.
-  The alternative is to refuse it, or to start a new ramp at each row.
+- **Should the word before a rate's `/` have to be listed too?** Here it needn't be, since the owner
+  kept every rate. So a time that the program doesn't know, as in `95 Sekunden/kg`, is taken to rise
+  with the effort. Listing those words would also refuse unlisted rates such as `strokes/min`.
 
 ## Rules that must always hold
 
 1. Unfolding the written repeats gives exactly the intervals that I drew, to the second.
-2. Shortening never raises an effort, and never adds, lengthens or reorders anything.
+2. Shortening never raises an effort, and never adds, lengthens or reorders anything. That covers
+   each interval and each recovery, and not the session's average, which any trimming can raise.
 3. Shortening never cuts the recovery between two hard intervals that remain.
+   - An interval is hard if it reaches 80% of baseline, unless the drawing sets another level. Below
+     that nothing is protected: four efforts at 75% can lose all of the easy time between them.
+   - Once the hard intervals between two others are gone, their recovery is one that was drawn there
+     between two intervals just like them, and it's whole. It's as long and as easy as both the one
+     drawn after the first and the one drawn before the second. A round that can't go without
+     breaking that stays.
+   - A stretch between two hard intervals isn't trimmed, even if it's marked easy.
 4. A locked warm-up or cool-down always stays whole.
 5. A shortened session fits its slot, or I'm told that it can't.
 6. The new skyline reads back as exactly the shortened session, with the same hard level.
@@ -39,6 +36,8 @@
   Exactly ten times is accepted. A `min`, a slot and the time axis have no such limit.
 - Slashes that join up are one even ramp. It's refused if it bends away from a straight line by more
   than both a column and half a row, unless each part has its own letter.
+- A ramp that's straight on the page rises evenly from end to end, even across uneven rows. So over
+  rows of 40%, 50%, 60% and 150%, it's at 113% where it crosses the 60% line.
 - A change of letter starts a new interval. Partway along a row of slashes, it's refused unless both
   letters give an exact effort.
 - A drawing that could be misread is refused, with its line: a floating mark, a tab, axis times that
