@@ -2,13 +2,16 @@
 
 ## Open questions about the spec
 
-- **Should the word before a rate's `/` have to be listed too?** Here it needn't be, since the owner
-  kept every rate. So a time that the program doesn't know, as in `95 Sekunden/kg`, is taken to rise
-  with the effort. Listing those words would also refuse unlisted rates such as `strokes/min`.
+- **May a pyramid with a lock lose half of its doubled top, if the slot would otherwise be refused?**
+  A ladder with a lock loses nothing, but a slot that's met without `--ladders` is never refused with
+  it, and without it that top is a repeat of two reps. Here the slot wins: `fit` then gives just what
+  it gives without the option. The locked intervals themselves stay whole.
+- **Which recovery stays when two ladders lose the ends that face each other,** and either recovery
+  would make the other needless? Here it's the longer, as inside a pyramid, or the earlier of equals.
 
 ## Rules that must always hold
 
-1. Unfolding the written repeats gives exactly the intervals that I drew, to the second.
+1. Unfolding the written ladders and repeats gives exactly the intervals that I drew, to the second.
 2. Shortening never raises an effort, and never adds, lengthens or reorders anything. That covers
    each interval and each recovery, and not the session's average, which any trimming can raise.
 3. Shortening never cuts the recovery between two hard intervals that remain.
@@ -18,15 +21,20 @@
      between two intervals just like them, and it's whole. It's as long and as easy as both the one
      drawn after the first and the one drawn before the second. A round that can't go without
      breaking that stays.
+   - Only where rungs go, it needn't be a single one that was drawn between two such intervals, so
+     it can be longer than any that was drawn. It's still as long and as easy as both of those.
    - A stretch between two hard intervals isn't trimmed, even if it's marked easy.
 4. A locked warm-up or cool-down always stays whole.
 5. A shortened session fits its slot, or I'm told that it can't.
 6. The new skyline reads back as exactly the shortened session, with the same hard level.
 7. A client's targets come from their own baseline, and more effort never gives an easier target. A
    baseline that doesn't say which way it runs is refused.
-8. Shortening removes only whole rounds and time from easy stretches. Every repeat keeps a round,
-   and no kind of hard interval disappears.
-9. A slot that trimming alone can meet is never refused, and costs no round.
+8. Shortening removes only whole rounds, time from easy stretches and, with `--ladders`, rungs and
+   their recoveries. Every repeat keeps a round, and no kind of hard interval disappears but a rung.
+9. A slot that trimming alone can meet is never refused, and costs no round or rung.
+10. A ladder loses only its biggest rungs, and the same ones in every set. Those that remain are
+    whole and in order, and none is bigger than one that went. One always stays.
+11. A slot that's met without `--ladders` is never refused with it.
 
 ## Other rules that a user would notice
 
@@ -52,6 +60,14 @@
   round goes back to the easy stretches, which share a cut in proportion to what each can spare, in
   whole columns. So those in the rounds of a repeat can end up with different lengths.
 - A repeat with nothing hard in it loses no rounds if it's drawn between hard intervals.
+- Repeats are found before ladders, except that a pyramid keeps its doubled top. Ladders are found
+  in what's left, inside a round too: from the left, each as long as it can be.
+- Two rungs are equal if their times and efforts are, whatever their names. Recoveries whose `min`s
+  differ don't differ only in time.
+- Where rungs go from between two that remain, the longer of the recoveries next to those two stays.
+- Rungs that go from an end take their recoveries along. If hard work remains on that side, the
+  recovery next to the nearest remaining rung stays, unless what's left between is already as long
+  and as easy. That's decided in each set, so the last set can differ from the others.
 - A trimmed ramp keeps the efforts at both of its ends.
 - An easy stretch's `min` limits trimming. It can still go along with a round that it's part of.
 - A session that already fits is redrawn unchanged, and is never lengthened.
@@ -60,6 +76,8 @@
 - A pace is scaled by speed, so 200% takes half the time. A pace has to be written as m:ss.
 - A unit is a rate if it's divided only by times, `kg`, `lb` or `l`, and doesn't start with what may
   be a time (`secs/kg`). The `m` of `m/s` is meters.
+- The word before a rate's `/` needn't be listed. So a time that the program doesn't know, as in
+  `95 Sekunden/kg`, is taken to rise with the effort.
 - A colon that could be part of a time doesn't end a client's name, so `Lane 4:30 W` needs a space.
 - A unit is one word. A number in it has to start it or follow a `/`, as in `5k` or `/100m`.
 - Targets in W, watts, bpm, rpm or spm have the baseline's decimal places. Other units, even `watt`,
