@@ -14,6 +14,13 @@ const kinds: List<(Char, Interval)> = [
   ('e', Interval { seconds: 300, from: 60, to: 60, role: :easy(0) }),
   ('f', Interval { seconds: 200, from: 60, to: 40, role: :easy(100) }),
   ('w', Interval { seconds: 300, from: 40, to: 60, name: "warm-up", role: :locked }),
+
+  // These are for ladders. A digit is a rung of that many minutes, and q is r with more time.
+  ('1', Interval { seconds: 60, from: 110, to: 110 }),
+  ('2', Interval { seconds: 120, from: 110, to: 110 }),
+  ('3', Interval { seconds: 180, from: 110, to: 110 }),
+  ('4', Interval { seconds: 240, from: 110, to: 110 }),
+  ('q', Interval { seconds: 150, from: 40, to: 40 }),
 ]
 
 pub fn intervals(letters: Str) -> List<Interval> {
@@ -26,7 +33,8 @@ pub fn intervals(letters: Str) -> List<Interval> {
 // Spells intervals in letters. One that's been trimmed is followed by its seconds.
 pub fn letters(found: [Interval]) -> Text {
   spelled = found.map(interval => {
-    kind = kinds.first_where(kind => Interval { ..kind.1, seconds: interval.seconds } == interval)
+    kind = kinds.first_where(kind => kind.1 == interval)
+      else kinds.first_where(kind => Interval { ..kind.1, seconds: interval.seconds } == interval)
       else panic("no such interval")
     if kind.1 == interval { "{kind.0}" } else { "{kind.0}{interval.seconds}" }
   })

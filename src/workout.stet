@@ -28,6 +28,10 @@ pub fn Interval.is_hard(self, hard_from: Effort) -> Bool {
   @peak() >= hard_from
 }
 
+pub fn Interval.differs_only_in_time(self, other: Interval) -> Bool {
+  Interval { ..self, seconds: other.seconds } == other
+}
+
 pub data Workout {
   title: Text,
   intervals: List<Interval>,
