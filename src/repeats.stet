@@ -1,9 +1,10 @@
-// Folds intervals into nested repeats.
+// Folds intervals into nested repeats, and finds the ladders in what's left.
+import ./ladders { Ladder }
 import ./patterns { Pattern, Patterns }
 import ./units { Effort }
 import ./workout { Interval }
 
-pub type Step = single(Interval) | repeat(Repeat)
+pub type Step = single(Interval) | repeat(Repeat) | ladder(Ladder)
 
 // `between` comes between rounds, and not after the last. That's how four sprints with three
 // recoveries are one repeat.
@@ -11,7 +12,7 @@ pub data Repeat { rounds: Rounds, body: List<Step>, between: List<Interval> }
 
 pub type Rounds = Int where it >= 1
 
-// What a round is called: a rep, a set if it holds reps, and a block if it holds sets.
+// What a round is called: a rep, a set if it holds reps or a ladder, and a block if it holds sets.
 pub fn Repeat.noun(self) -> Str {
   match depth(@body) {
     0 => "rep"
@@ -23,7 +24,11 @@ pub fn Repeat.noun(self) -> Str {
 fn depth(steps: [Step]) -> Int {
   var deepest = 0
   for step in steps {
-    if step is :repeat(repeat) { deepest = max(deepest, depth(repeat.body) + 1) }
+    match step {
+      :single(_) => {}
+      :repeat(repeat) => deepest = max(deepest, depth(repeat.body) + 1)
+      :ladder(_) => deepest = max(deepest, 1)
+    }
   }
 
   deepest
@@ -36,6 +41,7 @@ pub spec fn unfolded(steps: [Step]) -> [Interval] {
   match last {
     :single(interval) => before + [interval]
     :repeat(repeat) => before + repeated(unfolded(repeat.body), repeat.between, repeat.rounds)
+    :ladder(ladder) => before + ladder.intervals
   }
 }
 
@@ -119,4 +125,68 @@ fn count_rounds(rest: [Interval], body: [Interval], between: [Interval], most: I
   }
 
   (rounds, size)
+}
+
+// Takes ladders from the left, each as long as it can be, and does the same inside each repeat.
+pub fn find_ladders(steps: [Step], hard_from: Effort) -> List<Step> {
+  claim unfolded(result) == unfolded(steps)
+  claim if rests_between_rounds(steps, hard_from) { rests_between_rounds(result, hard_from) }
+
+  var found = List<Step>(), at: Size = 0
+  while at < steps.size {
+    if longest_ladder(steps[at..], hard_from) is some((ladder, count)) {
+      found.push(:ladder(ladder))
+      at += count
+    } else {
+      found.push(match steps[at] {
+        :repeat(repeat) => :repeat(Repeat { ..repeat, body: find_ladders(repeat.body, hard_from) })
+        else => steps[at]
+      })
+
+      at += 1
+    }
+  }
+
+  found
+}
+
+// Returns the ladder that `steps` begins with, and how many of them it takes. It takes a repeat
+// whole or not at all, and the only one that a ladder can hold is a pyramid's doubled top.
+fn longest_ladder(steps: [Step], hard_from: Effort) -> (Ladder, Size)? {
+  claim if result is some((ladder, count)) {
+    count <= steps.size and ladder.intervals == unfolded(steps[..count])
+  }
+
+  var run = List<Interval>(), count: Size = 0
+  for at in 0..steps.size {
+    run.append(unfold_steps(steps[at..at + 1]))
+    match ladders.judge(run, hard_from) {
+      :complete => count = at + 1
+      :unfinished => {}
+      :ruled_out => break
+    }
+  }
+
+  if count == 0 { none } else { (Ladder { intervals: unfold_steps(steps[..count]) }, count) }
+}
+
+fn unfold_steps(steps: [Step]) -> List<Interval> {
+  claim result == unfolded(steps)
+
+  var intervals = List<Interval>()
+  for step in steps {
+    match step {
+      :single(interval) => intervals.push(interval)
+      :repeat(repeat) => {
+        body = unfold_steps(repeat.body)
+        for round in 0..repeat.rounds {
+          if round > 0 { intervals.extend(repeat.between) }
+          intervals.extend(body)
+        }
+      }
+      :ladder(ladder) => intervals.extend(ladder.intervals)
+    }
+  }
+
+  intervals
 }

@@ -1,6 +1,6 @@
 import ./samples
 
-// Writes steps as 3(body/between).
+// Writes steps as 3(body/between), with a ladder in square brackets.
 fn formula(steps: [Step]) -> Text {
   parts = steps.map(step => match step {
     :single(interval) => samples.letters([interval])
@@ -8,6 +8,7 @@ fn formula(steps: [Step]) -> Text {
       between = if repeat.between.is_empty() { "" } else { "/{samples.letters(repeat.between)}" }
       "{repeat.rounds}({formula(repeat.body)}{between})"
     }
+    :ladder(ladder) => "[{samples.letters(ladder.intervals)}]"
   })
 
   parts.join("")
@@ -73,4 +74,80 @@ test "every short workout folds into the fewest lines" {
   var letters = ""
   for _ in 0..7 { letters += each("S", "r", "b") }
   expect folded(letters).bytes.count(byte => byte.is_letter()) == fewest_lines(letters)
+}
+
+fn with_ladders(letters: Str) -> Text {
+  formula(find_ladders(fold(samples.intervals(letters), 80), 80))
+}
+
+test "ladders are taken from the left, each as long as it can be" {
+  expect with_ladders("wr1r2r3r4re") == "wr[1r2r3r4]re"
+  expect with_ladders("4r3r1r2r3r4") == "[4r3r1]r[2r3r4]"
+  expect with_ladders("3r1r2r4") == "3r[1r2r4]"
+  expect with_ladders("Sm1r2r3") == "Sm[1r2r3]"
+}
+
+test "repeats are found first, and ladders inside their rounds" {
+  expect with_ladders("1r2r3q3") == "1r2r2(3/q)"
+  expect with_ladders("1r2r3b1r2r3") == "2([1r2r3]/b)"
+  expect with_ladders("1r2r2r2r1") == folded("1r2r2r2r1")
+}
+
+test "a pyramid keeps its doubled top, however its recoveries would have folded" {
+  letters = "1{each("r", "q")}2{each("r", "q")}2{each("r", "q")}1"
+  expect with_ladders(letters) == "[{letters}]"
+  expect with_ladders("{letters}b{letters}") == "2([{letters}]/b)"
+}
+
+test "two equal rungs stay a repeat unless a pyramid takes them" {
+  expect with_ladders("4r3r1q2b2q1") == "[4r3r1]q2(2/b)q1"
+  expect with_ladders("4r3r1r2q2r1") == "[4r3r1]r2(2/q)r1"
+  expect with_ladders("3q3r2r1") == "2(3/q)r2r1"
+}
+
+// A plain model, on digits and recoveries that alternate. It tries every place for the top.
+fn is_ladder(letters: Str) -> Bool {
+  rungs = letters.bytes.filter(byte => byte.is_digit())
+  gaps = letters.bytes.filter(byte => not byte.is_digit())
+  if rungs.size < 3 or gaps.size != rungs.size - 1 or (gaps.has('b') and gaps.has('r')) {
+    return false
+  }
+
+  for top in 0..rungs.size {
+    if rises(rungs[..top + 1]) and rises(rungs[top..].reversed()) { return true }
+    if 0 < top < rungs.size - 2
+        and rungs[top] == rungs[top + 1]
+        and rises(rungs[..top + 1])
+        and rises(rungs[top + 1..].reversed()) {
+      return true
+    }
+  }
+
+  false
+}
+
+fn rises(rungs: [u8]) -> Bool { rungs.is_sorted() and Set.of(rungs).size == rungs.size }
+
+fn model_ladders(steps: [Step]) -> Text {
+  first = steps.first() else return ""
+  for count in reverse 1..=steps.size {
+    letters = samples.letters(unfold_steps(steps[..count]))
+    if is_ladder(letters) { return "[{letters}]" + model_ladders(steps[count..]) }
+  }
+
+  :repeat(repeat) = first else return formula(steps[..1]) + model_ladders(steps[1..])
+  between = if repeat.between.is_empty() { "" } else { "/{samples.letters(repeat.between)}" }
+  "{repeat.rounds}({model_ladders(repeat.body)}{between})" + model_ladders(steps[1..])
+}
+
+test "every short run of rungs has the ladders that a plain model finds" {
+  var letters = each("1", "2", "3")
+  odd_gap = each(0..4)
+  for at in 1..7 {
+    letters += (if at == odd_gap { "b" } else { "r" }) + each("1", "2", "3")
+  }
+
+  steps = fold(samples.intervals(letters), 80)
+  expect samples.letters(unfold_steps(steps)) == letters
+  expect with_ladders(letters) == model_ladders(steps)
 }

@@ -22,6 +22,7 @@ pub spec fn has_fewer_rounds(steps: [Step], fewer: [Step]) -> Bool {
       (:repeat(repeat), :repeat(shorter)) => 1 <= shorter.rounds <= repeat.rounds
         and shorter.between == repeat.between
         and has_fewer_rounds(repeat.body, shorter.body)
+      (:ladder(ladder), :ladder(same)) => ladder == same
       else => false
     }
   }
@@ -78,6 +79,12 @@ fn cut_steps(steps: [Step], choices: [Choice]) -> (Cut, Size) {
         spec fewer = fewer
           + [:repeat(Repeat { rounds: choice.rounds, body: body.steps, between: repeat.between })]
         used += 1 + inside
+      }
+      :ladder(ladder) => {
+        part = remains.whole(ladder.intervals)
+        proof remains.joined(unfolded(steps[..at]), kept, ladder.intervals, part)
+        kept.append(part)
+        spec fewer = fewer + [step]
       }
     }
   }

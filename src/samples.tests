@@ -92,3 +92,51 @@ fn repeat_letters(body: Str, rest: Kind?, rounds: Rounds, has_last: Bool) -> Tex
   between = if rest is some(kind) { "{kinds[kind].0}" } else { "" }
   "{body}{between}".repeat(rounds - 1) + body + if has_last { between } else { "" }
 }
+
+pub table Gap | letter: Str {
+  short       | "r"
+  long        | "q"
+  named       | "b"
+  harder      | "m"
+  rest        | "z"
+  easy        | "f"
+  locked      | "w"
+}
+
+// Random rungs are seldom in order, so a generated climb skips some of 1, 2, 3, 4, 4, 3, 2 and 1.
+pub type Sets = Int where 1 <= it <= 3
+
+pub data Climb {
+  skips_up: [Bool; 4],
+  skips_down: [Bool; 4],
+  long_gaps: [Bool; 8],
+  sets: Sets,
+  pause: Gap,
+}
+
+pub type Piece = climb(Climb) | part(Part)
+pub type Pieces = List<(Piece, Gap)> where it.size <= 3
+
+pub fn spell_pieces(pieces: Pieces) -> Text {
+  spelled = pieces.map(((piece, gap)) => match piece {
+    :climb(climb) => spell_climb(climb) + gap.letter
+    :part(part) => spell([part]) + gap.letter
+  })
+
+  spelled.join("")
+}
+
+fn spell_climb(climb: Climb) -> Text {
+  rungs = [1, 2, 3, 4].filter(rung => not climb.skips_up[rung - 1])
+    + [4, 3, 2, 1].filter(rung => not climb.skips_down[rung - 1])
+  var set = ""
+  for at, rung in rungs {
+    if at > 0 {
+      set += if climb.long_gaps[at] { "q" } else { "r" }
+    }
+
+    set += "{rung}"
+  }
+
+  List.filled(climb.sets, set).join(climb.pause.letter)
+}
