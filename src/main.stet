@@ -21,6 +21,7 @@ data StepsOptions {
   clients: cli.FileOrDash?,  // give each client in this file their own targets
   only: Text?,               // write just this client's copy
   flat: Bool,                // list every interval with its start time, in place of repeats
+  ladders: Bool,             // write out ladders and pyramids too
 } where only is none or clients is not none, "--only needs --clients"
 
 StepsOptions is cli.Cli { clients as "-c --clients FILE", only as "--only NAME" }
@@ -49,7 +50,8 @@ fn steps(file: cli.FileOrDash, options: StepsOptions) -> Text {
   folded = if options.flat {
     none
   } else {
-    some(repeats.fold(session.intervals, session.hard_from))
+    found = repeats.fold(session.intervals, session.hard_from)
+    some(if options.ladders { repeats.find_ladders(found, session.hard_from) } else { found })
   }
 
   copies = readers.map(client => {
