@@ -4,9 +4,16 @@ import ./units { Effort }
 import ./workout { Interval }
 
 // The rungs are at the even positions, with one recovery between each two.
-pub data Ladder { intervals: List<Interval> }
+pub data Ladder { intervals: List<Interval> } where intervals.size % 2 == 1
 
 const fewest_rungs = 3
+
+pub fn Ladder.rung_count(self) -> Int { @intervals.size / 2 + 1 }
+
+// A ladder with a locked rung or recovery loses nothing.
+pub fn Ladder.fewest_to_keep(self) -> Int {
+  if @intervals.any(interval => interval.role is :locked) { @rung_count() } else { 1 }
+}
 
 pub fn Ladder.rungs(self) -> List<Interval> { @intervals.chunks(2).map(pair => pair[0]) }
 

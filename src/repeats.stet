@@ -45,7 +45,7 @@ pub spec fn unfolded(steps: [Step]) -> [Interval] {
   }
 }
 
-pub spec fn repeated(body: [Interval], between: [Interval], rounds: Int) -> [Interval] {
+pub spec fn repeated<T: Exact>(body: [T], between: [T], rounds: Int) -> [T] {
   if rounds <= 0 { return [] }
   if rounds == 1 { body } else { repeated(body, between, rounds - 1) + between + body }
 }
@@ -178,15 +178,23 @@ fn unfold_steps(steps: [Step]) -> List<Interval> {
     match step {
       :single(interval) => intervals.push(interval)
       :repeat(repeat) => {
-        body = unfold_steps(repeat.body)
-        for round in 0..repeat.rounds {
-          if round > 0 { intervals.extend(repeat.between) }
-          intervals.extend(body)
-        }
+        intervals.append(repeat_items(unfold_steps(repeat.body), repeat.between, repeat.rounds))
       }
       :ladder(ladder) => intervals.extend(ladder.intervals)
     }
   }
 
   intervals
+}
+
+pub fn repeat_items<T: Copy>(body: [T], between: [T], rounds: Rounds) -> List<T> {
+  claim identical(result, repeated(body, between, rounds))
+
+  var items = List<T>()
+  for round in 0..rounds {
+    if round > 0 { items.extend(between) }
+    items.extend(body)
+  }
+
+  items
 }

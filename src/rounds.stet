@@ -41,7 +41,8 @@ pub fn keep_all(drawn: [Interval], steps: [Step]) -> Cut {
   Cut { kept: remains.whole(drawn), steps: proof_only(steps) }
 }
 
-// `choices` has one for each repeat, with each before those inside it.
+// `choices` has one for each repeat and ladder, with each before those inside it. Ladders are left
+// to the rungs module.
 pub fn remove_rounds(steps: [Step], choices: [Choice]) -> Cut {
   claim is_cut_by_rounds(steps, result)
 
@@ -85,6 +86,7 @@ fn cut_steps(steps: [Step], choices: [Choice]) -> (Cut, Size) {
         proof remains.joined(unfolded(steps[..at]), kept, ladder.intervals, part)
         kept.append(part)
         spec fewer = fewer + [step]
+        used += 1
       }
     }
   }

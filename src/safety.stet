@@ -205,7 +205,7 @@ fn covers(gap: [Interval], kept: [Int], recovery: [Interval]) -> Bool {
   })
 }
 
-fn kept_at_or_below(gap: [Interval], kept: [Int], ceiling: Effort) -> Int {
+pub fn kept_at_or_below(gap: [Interval], kept: [Int], ceiling: Effort) -> Int {
   require kept.size == gap.size
   claim result == kept_within(gap, kept, ceiling)
 
