@@ -1,7 +1,8 @@
 // Refits a session to a shorter slot.
 import ./remains { all_seconds, is_cut_from, locked_ones, shorten, shortened }
 import ./repeats
-import ./rounds { Cut, is_cut_by_rounds }
+import ./rounds
+import ./rungs { RungCut, is_cut_by_rungs }
 import ./safety { is_safe }
 import ./thinning { Site, Thinned }
 import ./trimming { fully_trimmed, is_trimmed_from }
@@ -10,8 +11,8 @@ import ./workout { Interval, Workout, total_seconds }
 
 pub data Fitted {
   intervals: List<Interval>,
-  kept: List<Int>,  // The seconds that remain of each drawn interval.
-  untrimmed: Cut,   // The same, with rounds removed but nothing trimmed yet.
+  kept: List<Int>,     // The seconds that remain of each drawn interval.
+  untrimmed: RungCut,  // The same, with rounds and rungs removed but nothing trimmed yet.
   changes: List<Text>,
 }
 
@@ -21,7 +22,7 @@ pub data DoesNotFit { shortest: Int }
 pub fn fit(session: Workout, slot: Length) -> Fitted {
   spec drawn = session.intervals
   claim if succeeds {
-    is_safe(drawn, result.kept, session.hard_from)
+    is_safe(drawn, result.kept, result.untrimmed.lost_rungs, session.hard_from)
       and result.intervals == shortened(drawn, result.kept)
       and total_seconds(result.intervals) <= slot
   }
@@ -29,7 +30,7 @@ pub fn fit(session: Workout, slot: Length) -> Fitted {
   // Nothing goes but whole rounds of the written repeats, and time from stretches marked easy.
   spec written = repeats.fold(drawn, session.hard_from)
   claim if succeeds {
-    is_cut_by_rounds(written, result.untrimmed)
+    is_cut_by_rungs(written, result.untrimmed)
       and is_trimmed_from(drawn, result.untrimmed.kept, result.kept)
   }
 
@@ -45,9 +46,8 @@ pub fn fit(session: Workout, slot: Length) -> Fitted {
 
   // A refusal offers a longer time, which a safe version really takes.
   claim if fails DoesNotFit { shortest: offer } {
-    offer > slot and any cut: Cut {
-      is_cut_by_rounds(written, cut)
-        and is_safe(drawn, cut.kept, session.hard_from)
+    offer > slot and any cut: RungCut {
+      thinning.is_safe_cut(drawn, written, session.hard_from, cut)
         and fully_trimmed(drawn, cut.kept, session.hard_from) == offer
     }
   }
@@ -75,7 +75,7 @@ pub fn fit(session: Workout, slot: Length) -> Fitted {
   prove every work in drawn {
     if work.is_hard(hard_from) { shortened(drawn, kept).has(work) }
   } by {
-    rounds.hard_work_stays(steps, thinned.cut.steps, hard_from, work)
+    rounds.hard_work_stays(steps, thinned.cut.by_rounds.steps, hard_from, work)
     remains.still_there(drawn, thinned.cut.kept, kept, work, hard_from)
   }
 

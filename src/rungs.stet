@@ -1,6 +1,7 @@
 // What it is to remove rungs from ladders, once rounds have been removed from repeats. As in the
 // safety module, `kept` has the seconds that remain of each drawn interval.
 import ./ladders { Ladder }
+import ./remains
 import ./repeats { Step, repeated, unfolded }
 import ./rounds { Choice, Cut, is_cut_by_rounds }
 import ./safety
@@ -79,6 +80,18 @@ pub spec fn loses_only_biggest(ladder: [Interval], fates: [Fate]) -> Bool {
       }
     })
     and if ladder.any(interval => interval.role is :locked) { fates.all(fate => fate is :stays) }
+}
+
+pub fn keep_all(drawn: [Interval], steps: [Step]) -> RungCut {
+  proved require unfolded(steps) == drawn
+  claim is_cut_by_rungs(steps, result) and result.kept == remains.all_seconds(drawn)
+
+  RungCut {
+    by_rounds: rounds.keep_all(drawn, steps),
+    fates: proof_only(drawn.map(_ => Fate.stays)),
+    kept: remains.whole(drawn),
+    lost_rungs: List.filled(drawn.size, false),
+  }
 }
 
 // `choices` has one for each repeat and ladder, with each before those inside it. A ladder's rounds

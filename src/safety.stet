@@ -1,11 +1,13 @@
 // What shortening may do. A shortened session is given as `kept`, which has the seconds that remain
 // of each drawn interval. So there's no way to say that one is added, moved or made harder.
+// `lost_rungs` marks the drawn intervals that went because a ladder was shortened.
 import ./remains { is_allowed, shorten, shortened }
 import ./units { Effort }
 import ./workout { Interval }
 
-pub spec fn is_safe(drawn: [Interval], kept: [Int], hard_from: Effort) -> Bool {
+pub spec fn is_safe(drawn: [Interval], kept: [Int], lost_rungs: [Bool], hard_from: Effort) -> Bool {
   kept.size == drawn.size
+    and lost_rungs.size == drawn.size
     and (every at in 0..drawn.size { is_allowed(drawn[at], kept[at]) })
     and every second in 0..drawn.size {
       every first in 0..second {
@@ -15,6 +17,7 @@ pub spec fn is_safe(drawn: [Interval], kept: [Int], hard_from: Effort) -> Bool {
             drawn[first + 1..second],
             drawn[second],
             kept[first + 1..second],
+            lost_rungs[first + 1..second].has(true),
             hard_from,
           )
         }
@@ -40,13 +43,14 @@ pub spec fn are_hard_neighbors(
 }
 
 // `gap` is all that was drawn between the hard neighbors `before` and `after`. If it has no hard
-// intervals, it stays whole. Otherwise what remains is one of the recoveries in it, second for
-// second, and makes up for the recovery at each of its ends.
+// intervals, it stays whole. Otherwise what remains makes up for the recovery at each of its ends.
+// It's also one of the recoveries in the gap, second for second, unless rungs went from there.
 pub spec fn is_recovered(
   before: Interval,
   gap: [Interval],
   after: Interval,
   kept: [Int],
+  has_lost_rungs: Bool,
   hard_from: Effort,
 ) -> Bool {
   if kept.size != gap.size { return false }
@@ -54,7 +58,9 @@ pub spec fn is_recovered(
     return every at in 0..gap.size { kept[at] == gap[at].seconds }
   }
 
-  if not has_recovery(before, gap, after, shortened(gap, kept)) { return false }
+  if not has_lost_rungs and not has_recovery(before, gap, after, shortened(gap, kept)) {
+    return false
+  }
 
   every at in 0..gap.size {
     if gap[at].is_hard(hard_from) {
@@ -100,9 +106,9 @@ spec fn drawn_within(intervals: [Interval], ceiling: Effort) -> Int {
   intervals.sum(interval => if interval.peak() <= ceiling { Int(interval.seconds) } else { 0 })
 }
 
-pub fn check(drawn: [Interval], kept: [Int], hard_from: Effort) -> Bool {
-  require kept.size == drawn.size
-  claim result == is_safe(drawn, kept, hard_from)
+pub fn check(drawn: [Interval], kept: [Int], lost_rungs: [Bool], hard_from: Effort) -> Bool {
+  require kept.size == drawn.size, lost_rungs.size == drawn.size
+  claim result == is_safe(drawn, kept, lost_rungs, hard_from)
 
   var previous: Size? = none
   for at, interval in drawn {
@@ -120,6 +126,7 @@ pub fn check(drawn: [Interval], kept: [Int], hard_from: Effort) -> Bool {
             drawn[first + 1..second],
             drawn[second],
             kept[first + 1..second],
+            lost_rungs[first + 1..second].has(true),
             hard_from,
           )
         }
@@ -129,7 +136,8 @@ pub fn check(drawn: [Interval], kept: [Int], hard_from: Effort) -> Bool {
     if not allows(interval, kept[at]) { return false }
     if kept[at] <= 0 or not interval.is_hard(hard_from) { continue }
     if previous is some(last) {
-      if not recovers(drawn[last], drawn[last + 1..at], interval, kept[last + 1..at], hard_from) {
+      (gap, has_lost_rungs) = (drawn[last + 1..at], lost_rungs[last + 1..at].has(true))
+      if not recovers(drawn[last], gap, interval, kept[last + 1..at], has_lost_rungs, hard_from) {
         return false
       }
     }
@@ -153,10 +161,11 @@ fn recovers(
   gap: [Interval],
   after: Interval,
   kept: [Int],
+  has_lost_rungs: Bool,
   hard_from: Effort,
 ) -> Bool {
   proved require kept.size == gap.size and every at in 0..gap.size { is_allowed(gap[at], kept[at]) }
-  claim result == is_recovered(before, gap, after, kept, hard_from)
+  claim result == is_recovered(before, gap, after, kept, has_lost_rungs, hard_from)
 
   first = gap.find_where(interval => interval.is_hard(hard_from)) else {
     for at, interval in gap {
@@ -167,7 +176,7 @@ fn recovers(
   }
 
   last = gap.find_last_where(interval => interval.is_hard(hard_from)) else panic("one is hard")
-  finds_recovery(before, gap, after, shorten(gap, kept))
+  (has_lost_rungs or finds_recovery(before, gap, after, shorten(gap, kept)))
     and covers(gap, kept, gap[..first])
     and covers(gap, kept, gap[last + 1..])
 }

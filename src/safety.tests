@@ -1,6 +1,7 @@
 import ./samples
 
-// `marks` has a character under each letter: + keeps it, - removes it and / halves it.
+// `marks` has a character under each letter: + keeps it, - removes it and / halves it. An x removes
+// it from a ladder.
 fn passes(letters: Str, marks: Str) -> Bool {
   drawn = samples.intervals(letters)
   kept = List.filled_by(drawn.size, at => match marks[at] {
@@ -9,13 +10,13 @@ fn passes(letters: Str, marks: Str) -> Bool {
     else => 0
   })
 
-  check(drawn, kept, 80)
+  check(drawn, kept, marks.bytes.map(mark => mark == 'x'), 80)
 }
 
 test "a locked interval stays whole, and only an easy one is trimmed" {
   expect passes("wefS", "+//+")
   expect not passes("wefS", each("-+++", "/+++", "+++/"))
-  expect not check(samples.intervals("f"), [each(-1, 99, 201)], 80)
+  expect not check(samples.intervals("f"), [each(-1, 99, 201)], [false], 80)
 }
 
 test "the recovery between two hard intervals stays whole, even if it's marked easy" {
@@ -42,4 +43,15 @@ test "a break isn't cut once the hard intervals on both sides of it have gone" {
 
   // What's left here is the recovery between T and T, and not the one between S and T.
   expect not passes("SrSrrrTrrT", "+--++----+")
+}
+
+test "only where rungs go may a recovery be one that wasn't drawn between such intervals" {
+  expect passes("1q3r2", "++xx+") and not passes("1q3r2", "++--+")
+  expect passes("1r2r3mS", "++++x++") and not passes("1r2r3mS", "++++-++")
+  expect not passes("SbSrTm3r2", "++--++x++")
+}
+
+test "where rungs go, a recovery still makes up for both of those that were drawn" {
+  expect not passes("1q3r2", "+xx++") and not passes("1r3q2", "++xx+")
+  expect not passes("1r2r3mS", each("+++xx++", "++++x-+"))
 }

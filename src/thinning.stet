@@ -1,30 +1,36 @@
-// Chooses which rounds to remove from repeats. As in the safety module, `kept` has the seconds that
-// remain of each drawn interval.
+// Chooses which rounds to remove from repeats, and how many rungs from ladders. As in the safety
+// module, `kept` has the seconds that remain of each drawn interval.
 import ./remains
 import ./repeats { Rounds, Step, unfolded }
-import ./rounds { Choice, Cut, is_cut_by_rounds, remove_rounds }
+import ./rounds { Choice }
+import ./rungs { RungCut, is_cut_by_rungs }
 import ./safety { is_safe }
 import ./trimming
 import ./units { Effort }
 import ./workout { Interval }
 
 // One repeat, by where it lies among the drawn intervals. A nested repeat has a start in each round
-// of those around it, and is cut the same way in all of them, so that the sets stay alike.
+// of those around it, and is cut the same way in all of them, so that the sets stay alike. A
+// ladder is a site too, whose rounds are its rungs.
 pub data Site {
   noun: Text,
   rounds: Rounds,
   fewest: Rounds = 1,  // How many of them have to stay.
   starts: List<Int>,
-  body: Int,  // The intervals in one round.
+  body: Int,  // The intervals in one round, or in the whole ladder.
 }
 
 // Returns whether the other repeat starts within this one's first round.
 fn Site.holds(self, other: Site) -> Bool { @starts[0] <= other.starts[0] < @starts[0] + @body }
 
-pub data Thinned { choices: List<Choice>, cut: Cut }
+pub data Thinned { choices: List<Choice>, cut: RungCut }
 
-// Lists the repeats, each before those inside it. One with nothing hard in it is a recovery if it
-// comes between hard intervals, so it keeps all of its rounds.
+pub spec fn is_safe_cut(drawn: [Interval], steps: [Step], hard_from: Effort, cut: RungCut) -> Bool {
+  is_safe(drawn, cut.kept, cut.lost_rungs, hard_from) and is_cut_by_rungs(steps, cut)
+}
+
+// Lists the repeats and ladders, each before those inside it. A repeat with nothing hard in it is a
+// recovery if it comes between hard intervals, so it keeps all of its rounds.
 pub fn find_sites(drawn: [Interval], steps: [Step], hard_from: Effort) -> List<Site> {
   is_hard = drawn.map(interval => interval.is_hard(hard_from))
   var sites = all_sites(steps, [0])
@@ -40,13 +46,24 @@ pub fn find_sites(drawn: [Interval], steps: [Step], hard_from: Effort) -> List<S
 fn all_sites(steps: [Step], starts: [Int]) -> List<Site> {
   var sites = List<Site>(), offset = 0
   for step in steps {
-    if step is :repeat(repeat) {
-      body = repeat.body.sum(inner => size(inner))
-      period = body + repeat.between.size
-      own = starts.map(start => start + offset)
-      bodies = own.flat_map(start => List.filled_by(repeat.rounds, round => start + round * period))
-      sites.push(Site { noun: repeat.noun(), rounds: repeat.rounds, starts: own, body })
-      sites.append(all_sites(repeat.body, bodies))
+    own = starts.map(start => start + offset)
+    match step {
+      :single(_) => {}
+      :repeat(repeat) => {
+        body = repeat.body.sum(inner => size(inner))
+        period = body + repeat.between.size
+        bodies =
+          own.flat_map(start => List.filled_by(repeat.rounds, round => start + round * period))
+        sites.push(Site { noun: repeat.noun(), rounds: repeat.rounds, starts: own, body })
+        sites.append(all_sites(repeat.body, bodies))
+      }
+      :ladder(ladder) => sites.push(Site {
+        noun: "rung",
+        rounds: ladder.rung_count(),
+        fewest: ladder.fewest_to_keep(),
+        starts: own,
+        body: size(step),
+      })
     }
 
     offset += size(step)
@@ -57,8 +74,12 @@ fn all_sites(steps: [Step], starts: [Int]) -> List<Site> {
 
 // Counts the intervals that a step unfolds into.
 fn size(step: Step) -> Int {
-  :repeat(repeat) = step else return 1
-  repeat.body.sum(inner => size(inner)) * repeat.rounds + repeat.between.size * (repeat.rounds - 1)
+  match step {
+    :single(_) => 1
+    :repeat(repeat) => repeat.body.sum(inner => size(inner)) * repeat.rounds
+      + repeat.between.size * (repeat.rounds - 1)
+    :ladder(ladder) => ladder.intervals.size
+  }
 }
 
 // Removes rounds until trimming can do the rest, or until no more can safely go. Every repeat keeps
@@ -71,14 +92,14 @@ pub fn thin(
   slot: Int,
 ) -> Thinned {
   proved require unfolded(steps) == drawn
-  claim is_safe(drawn, result.cut.kept, hard_from) and is_cut_by_rounds(steps, result.cut)
+  claim is_safe_cut(drawn, steps, hard_from, result.cut)
   spec whole = remains.all_seconds(drawn)
   spec is_trimming_enough = trimming.fully_trimmed(drawn, whole, hard_from) <= slot
   claim if is_trimming_enough { result.cut.kept == whole }
 
   var plan = Thinned {
     choices: sites.map(site => Choice { rounds: site.rounds, keeps_first: true }),
-    cut: rounds.keep_all(drawn, steps),
+    cut: rungs.keep_all(drawn, steps),
   }
 
   while trimming.shortest(drawn, plan.cut.kept, hard_from) > slot {
@@ -119,9 +140,8 @@ fn adjust(
   change: Int,
   accepts: fn([Int]) -> Bool,
 ) -> Thinned? {
-  claim if result is some(plan) {
-    is_safe(drawn, plan.cut.kept, hard_from) and is_cut_by_rounds(steps, plan.cut)
-  }
+  proved require unfolded(steps) == drawn
+  claim if result is some(plan) { is_safe_cut(drawn, steps, hard_from, plan.cut) }
 
   claim if change > 0 and is_full(sites, choices) { result is none }
 
@@ -131,8 +151,8 @@ fn adjust(
     .sorted_by(at => F64(change * (choices[at].rounds + change)) / F64(sites[at].rounds))
   for at in order {
     for changed in ways_to_change(sites, choices, at, change) {
-      cut = remove_rounds(steps, changed)
-      if safety.check(drawn, cut.kept, hard_from) and accepts(cut.kept) {
+      cut = rungs.remove(drawn, steps, hard_from, changed)
+      if safety.check(drawn, cut.kept, cut.lost_rungs, hard_from) and accepts(cut.kept) {
         return Thinned { choices: changed, cut }
       }
     }
@@ -172,9 +192,8 @@ fn collapse(
   sites: [Site],
   choices: [Choice],
 ) -> Thinned? {
-  claim if result is some(plan) {
-    is_safe(drawn, plan.cut.kept, hard_from) and is_cut_by_rounds(steps, plan.cut)
-  }
+  proved require unfolded(steps) == drawn
+  claim if result is some(plan) { is_safe_cut(drawn, steps, hard_from, plan.cut) }
 
   for at, outer in sites {
     if choices[at].rounds == outer.fewest { continue }
@@ -188,8 +207,10 @@ fn collapse(
           changed[index] = Choice { rounds: sites[index].fewest, keeps_first }
         }
 
-        cut = remove_rounds(steps, changed)
-        if safety.check(drawn, cut.kept, hard_from) { return Thinned { choices: changed, cut } }
+        cut = rungs.remove(drawn, steps, hard_from, changed)
+        if safety.check(drawn, cut.kept, cut.lost_rungs, hard_from) {
+          return Thinned { choices: changed, cut }
+        }
       }
     }
   }

@@ -1,9 +1,14 @@
 import ./samples
 
-// Returns the letters that remain. Those that are easy haven't been trimmed yet.
-fn thinned(letters: Str, slot: Int) -> Text {
-  drawn = samples.intervals(letters)
+fn fold(drawn: [Interval], with_ladders: Bool) -> List<Step> {
   steps = repeats.fold(drawn, 80)
+  if with_ladders { repeats.find_ladders(steps, 80) } else { steps }
+}
+
+// Returns the letters that remain. Those that are easy haven't been trimmed yet.
+fn thinned(letters: Str, slot: Int, with_ladders: Bool = false) -> Text {
+  drawn = samples.intervals(letters)
+  steps = fold(drawn, with_ladders)
   plan = thin(drawn, steps, 80, find_sites(drawn, steps, 80), slot)
   var remaining = ""
   for at, letter in letters.char_list() {
@@ -59,8 +64,9 @@ test "a set keeps the reps that there's room for, between other hard work" {
 // Returns the least time that any safe choice of rounds leaves, by trying them all.
 fn least_possible(drawn: [Interval], steps: [Step], sites: [Site], chosen: [Choice]) -> Int? {
   site = sites.get(chosen.size) else {
-    kept = remove_rounds(steps, chosen).kept
-    return if safety.check(drawn, kept, 80) { trimming.shortest(drawn, kept, 80) } else { none }
+    cut = rungs.remove(drawn, steps, 80, chosen)
+    if not safety.check(drawn, cut.kept, cut.lost_rungs, 80) { return none }
+    return trimming.shortest(drawn, cut.kept, 80)
   }
 
   var totals = List<Int>()
@@ -76,9 +82,9 @@ fn least_possible(drawn: [Interval], steps: [Step], sites: [Site], chosen: [Choi
   totals.min()
 }
 
-fn expect_least_possible(letters: Str) {
+fn expect_least_possible(letters: Str, with_ladders: Bool = false) {
   drawn = samples.intervals(letters)
-  steps = repeats.fold(drawn, 80)
+  steps = fold(drawn, with_ladders)
   sites = find_sites(drawn, steps, 80)
   kept = thin(drawn, steps, 80, sites, 0).cut.kept
   expect least_possible(drawn, steps, sites, []) == trimming.shortest(drawn, kept, 80)
@@ -94,9 +100,12 @@ test "no round goes from a block of sets if there's room to keep it" {
   set = List.filled(each(2, 4), "S").join(each("r", "m", "z"))
   block = List.filled(each(2, 3), set).join(each("r", "m", "b"))
   drawn = samples.intervals("{each("w", "Tr", "Tb")}{block}{each("e", "rU", "mU", "bTzT")}")
-  steps = repeats.fold(drawn, 80)
+  expect_no_needless_cut(drawn, repeats.fold(drawn, 80), List.filled_by(12, at => 300 + at * 100))
+}
+
+fn expect_no_needless_cut(drawn: [Interval], steps: [Step], slots: [Int]) {
   sites = find_sites(drawn, steps, 80)
-  for slot in 300..1500 by 100 {
+  for slot in slots {
     chosen = thin(drawn, steps, 80, sites, slot).choices
     for fuller in 0..sites.size {
       if chosen[fuller].rounds == sites[fuller].rounds { continue }
@@ -130,4 +139,36 @@ test "blocks and sets can go together while the reps inside them stay" {
       "TeTrTeTrTeTzTeTrTeTmSzSzSz",
     )
   )
+}
+
+test "a ladder loses no more rungs than the slot needs, and keeps one" {
+  expect [840, 839, 599, 419, 239, 1].map(slot => thinned("1r2r3r2r1r", slot, true))
+    == ["1r2r3r2r1r", "1r2r2r1r", "1r2r1r", "1r1r", "1r", "1r"]
+}
+
+test "ladders and repeats are thinned evenly" {
+  expect thinned("SrSrSrSb1r2r3r4", 959, true) == "SrSrSb1r2r3"
+  expect thinned("SrSrSrSb1r2r3r4", 540, true) == "SrSb1r2"
+}
+
+test "a ladder with a locked rung or recovery loses nothing" {
+  letters = each("Lr1r2r3", "1w2w3")
+  expect thinned(letters, 1, true) == letters
+  expect thinned("{letters}bSrS", 1, true) == "{letters}bS"
+}
+
+fn ladders_among_other_work() -> Text {
+  ladder = each("1r2q3", "3r2q1", "1q3r3r2")
+  block = List.filled(each(1, 2), ladder).join(each("z", "m", "b"))
+  "{each("w", "Tm", "SbSz", "1r2r4z")}{block}{each("e", "mU", "bTzT", "m4q2r1")}"
+}
+
+test "ladders get as short as any safe choice of rounds and rungs could make them" {
+  expect_least_possible(ladders_among_other_work(), true)
+}
+
+test "no rung or round goes if there's room to keep it" {
+  set_time_limit(120s)
+  drawn = samples.intervals(ladders_among_other_work())
+  expect_no_needless_cut(drawn, fold(drawn, true), List.filled_by(6, at => 500 + at * 300))
 }

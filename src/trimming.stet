@@ -98,7 +98,9 @@ pub fn trim(
   }
 
   claim if kept.sum() <= slot { result == kept }
-  claim if is_safe(drawn, kept, hard_from) { is_safe(drawn, result, hard_from) }
+  claim every lost_rungs: List<Bool> {
+    if is_safe(drawn, kept, lost_rungs, hard_from) { is_safe(drawn, result, lost_rungs, hard_from) }
+  }
 
   cuts = share_out(max(kept.sum() - slot, 0), spare_seconds(drawn, kept, hard_from), scale)
   trimmed = List.filled_by(kept.size, at => kept[at] - cuts[at])
