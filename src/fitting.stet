@@ -18,8 +18,8 @@ pub data Fitted {
 
 pub data DoesNotFit { shortest: Int }
 
-// The hard work is the point of a session, so rounds only go if trimming isn't enough.
-pub fn fit(session: Workout, slot: Length) -> Fitted {
+// The hard work is the point of a session, so rounds and rungs only go if trimming isn't enough.
+pub fn fit(session: Workout, slot: Length, with_ladders: Bool = false) -> Fitted {
   spec drawn = session.intervals
   claim if succeeds {
     is_safe(drawn, result.kept, result.untrimmed.lost_rungs, session.hard_from)
@@ -65,7 +65,8 @@ pub fn fit(session: Workout, slot: Length) -> Fitted {
   }
 
   (intervals, hard_from) = (session.intervals, session.hard_from)
-  steps = repeats.fold(intervals, hard_from)
+  folded = repeats.fold(intervals, hard_from)
+  steps = if with_ladders { repeats.find_ladders(folded, hard_from) } else { folded }
   sites = thinning.find_sites(intervals, steps, hard_from)
   thinned = thinning.thin(intervals, steps, hard_from, sites, slot)
   shortest = trimming.shortest(intervals, thinned.cut.kept, hard_from)

@@ -1,9 +1,9 @@
 import ./drawing
 import ./reading
-import ./samples { Parts, Percent, recoveries }
+import ./samples { Level, Parts, Percent, Pieces, recoveries }
 
-fn fitted(letters: Str, slot: Length) -> Text {
-  samples.letters(fit(samples.session(letters), slot).intervals)
+fn fitted(letters: Str, slot: Length, with_ladders: Bool = false) -> Text {
+  samples.letters(fit(samples.session(letters), slot, with_ladders).intervals)
 }
 
 test "easy stretches are trimmed before any round goes" {
@@ -67,4 +67,53 @@ test "the new skyline fits, and does no harm" (parts: Parts, percent: Percent) {
   // No kind of hard work disappears, and nothing changes in a session that already fits.
   expect drawn.all(interval => interval.peak() < 80 or found.has(interval))
   expect fit(session, total_seconds(drawn)).intervals == drawn
+}
+
+test "easy stretches are trimmed before any rung goes" {
+  expect fitted("e1r2r3", 481, true) == "e11r2r3" and fitted("e1r2r3", 480, true) == "1r2r3"
+  expect fitted("e1r2r3", 479, true) == "e2391r2"
+}
+
+test "a ladder's changes are listed after those of its sets" {
+  expect fit(samples.session("w1r2r3b1r2r3b1r2r3"), 960, true).changes
+    == ["at 5:00, 3 sets cut to 2", "at 5:00, 3 rungs cut to 2 each time"]
+}
+
+fn time_at_or_below(intervals: [Interval], ceiling: Int) -> Int {
+  total_seconds(intervals.filter(it => it.from <= ceiling and it.to <= ceiling))
+}
+
+// This uses nothing from the safety module or the rungs module.
+test "a skyline with ladders fits, and does no harm" (
+  pieces: Pieces,
+  percent: Percent,
+  level: Level,
+) {
+  hard_from = level.hard_from
+  session = Workout { ..samples.session("e{samples.spell_pieces(pieces)}f"), hard_from }
+  drawn = session.intervals
+  var slot: Length = total_seconds(drawn) * percent / 100
+  short = fit(session, slot, true) catch DoesNotFit { shortest } {
+    expect shortest > slot
+    slot = shortest
+    fit(session, slot, true)
+  }
+
+  found =
+    reading.read_workout(drawing.draw(Workout { ..session, intervals: short.intervals })).intervals
+  expect found == short.intervals and total_seconds(found) <= slot
+  expect found.filter(it => it.role is :locked) == drawn.filter(it => it.role is :locked)
+
+  hard = List.filled_by(drawn.size, at => at).filter(at => drawn[at].peak() >= hard_from)
+  remaining = hard.filter(at => short.kept[at] > 0)
+  expect found.filter(it => it.peak() >= hard_from) == remaining.map(at => drawn[at])
+  for index, left in recoveries(found, hard_from) {
+    (first, second) = (hard.find(remaining[index]), hard.find(remaining[index + 1]))
+    for at in [first else panic("it's hard"), (second else panic("it's hard")) - 1] {
+      needed = drawn[hard[at] + 1..hard[at + 1]]
+      for ceiling in 0..hard_from by 10 {
+        expect time_at_or_below(left, ceiling) >= time_at_or_below(needed, ceiling)
+      }
+    }
+  }
 }

@@ -15,7 +15,8 @@ import ./workout { Interval, Workout }
 // Reads workouts that are drawn as skylines. A FILE of - is standard input.
 type Command =
   | steps(file: cli.FileOrDash, StepsOptions)  // write the workout out as instructions
-  | fit(file: cli.FileOrDash, slot: Text)  // shorten it to a time such as 30m, and draw it again
+  // shorten it to a time such as 30m, and draw it again
+  | fit(file: cli.FileOrDash, slot: Text, FitOptions)
 
 data StepsOptions {
   clients: cli.FileOrDash?,  // give each client in this file their own targets
@@ -23,6 +24,10 @@ data StepsOptions {
   flat: Bool,                // list every interval with its start time, in place of repeats
   ladders: Bool,             // write out ladders and pyramids too
 } where only is none or clients is not none, "--only needs --clients"
+
+data FitOptions {
+  ladders: Bool,  // shorten ladders and pyramids too, by their biggest rungs
+}
 
 StepsOptions is cli.Cli { clients as "-c --clients FILE", only as "--only NAME" }
 Command is cli.Cli
@@ -78,14 +83,15 @@ fn choose_readers(options: StepsOptions) -> List<Client?> {
 }
 
 // The output is itself a skyline file, with what changed in its comments.
-fn fit(file: cli.FileOrDash, slot_text: Str) -> Text {
+fn fit(file: cli.FileOrDash, slot_text: Str, options: FitOptions) -> Text {
   // This carries the claims of `fitting.fit` from the session that was read to the text that's
   // printed, with the drawing's own hard level at both ends.
   claim if succeeds {
     any load<Workout>(_, _) returned drawn {
-      any fitting.fit(given, time) returned short {
+      any fitting.fit(given, time, with_ladders) returned short {
         identical(given, drawn)
           and units.parse_time(slot_text) == some(time)
+          and with_ladders == options.ladders
           and reads_as(result, short.intervals, drawn.hard_from)
       }
     }
@@ -95,7 +101,7 @@ fn fit(file: cli.FileOrDash, slot_text: Str) -> Text {
     else fail bad_input("expected a slot such as 30m, 1h15m or 22:30, not '{slot_text}'")
 
   session = load(file, reading.read_workout)
-  fitted = fitting.fit(session, slot) catch DoesNotFit { shortest } {
+  fitted = fitting.fit(session, slot, options.ladders) catch DoesNotFit { shortest } {
     message =
       "this can't fit in {clock(slot)}: the shortest safe version found is {clock(shortest)}"
     fail Failure { problem: :too_long, message }
@@ -127,7 +133,7 @@ fn reads_as(skyline: Str, intervals: [Interval], hard_from: Effort) -> Bool {
 fn run(command: Command) {
   output = match command {
     :steps(file, options) => steps(file, options)
-    :fit(file, slot) => fit(file, slot)
+    :fit(file, slot, options) => fit(file, slot, options)
   }
 
   io.with_stdout(print => print(output)) catch e {
