@@ -1,12 +1,12 @@
 // Refits a session to a shorter slot.
 import ./remains { all_seconds, is_cut_from, locked_ones, shorten, shortened }
-import ./repeats
+import ./repeats { Step, unfolded }
 import ./rounds
 import ./rungs { RungCut, is_cut_by_rungs }
 import ./safety { is_safe }
 import ./thinning { Site, Thinned }
 import ./trimming { fully_trimmed, is_trimmed_from }
-import ./units { Length, clock }
+import ./units { Effort, Length, clock }
 import ./workout { Interval, Workout, total_seconds }
 
 pub data Fitted {
@@ -66,10 +66,12 @@ pub fn fit(session: Workout, slot: Length, with_ladders: Bool = false) -> Fitted
 
   (intervals, hard_from) = (session.intervals, session.hard_from)
   folded = repeats.fold(intervals, hard_from)
-  steps = if with_ladders { repeats.find_ladders(folded, hard_from) } else { folded }
-  sites = thinning.find_sites(intervals, steps, hard_from)
-  thinned = thinning.thin(intervals, steps, hard_from, sites, slot)
-  shortest = trimming.shortest(intervals, thinned.cut.kept, hard_from)
+  Plan { steps, sites, thinned, shortest } = if with_ladders {
+    plan_with_ladders(intervals, folded, hard_from, slot)
+  } else {
+    plan(intervals, folded, hard_from, slot)
+  }
+
   if shortest > slot { fail DoesNotFit { shortest } }
 
   kept = trimming.trim(intervals, thinned.cut.kept, hard_from, slot, session.scale)
@@ -84,6 +86,28 @@ pub fn fit(session: Workout, slot: Length, with_ladders: Bool = false) -> Fitted
   prove if whole.sum() <= slot { fully_trimmed(drawn, whole, hard_from) <= slot }
   changes = describe_changes(intervals, sites, thinned, kept)
   Fitted { intervals: shorten(intervals, kept), kept, untrimmed: thinned.cut, changes }
+}
+
+// The cuts to make in `steps`, and the least time that trimming can then leave.
+type Plan { steps: List<Step>, sites: List<Site>, thinned: Thinned, shortest: Int }
+
+fn plan(drawn: [Interval], steps: [Step], hard_from: Effort, slot: Length) -> Plan {
+  proved require unfolded(steps) == drawn
+
+  sites = thinning.find_sites(drawn, steps, hard_from)
+  thinned = thinning.thin(drawn, steps, hard_from, sites, slot)
+  Plan { steps, sites, thinned, shortest: trimming.shortest(drawn, thinned.cut.kept, hard_from) }
+}
+
+// Ladders never cost a slot. A lock keeps a pyramid whole, for one, but not its top as a repeat.
+fn plan_with_ladders(drawn: [Interval], folded: [Step], hard_from: Effort, slot: Length) -> Plan {
+  proved require unfolded(folded) == drawn
+
+  laddered = plan(drawn, repeats.find_ladders(folded, hard_from), hard_from, slot)
+  if laddered.shortest <= slot { return laddered }
+
+  plain = plan(drawn, folded, hard_from, slot)
+  if plain.shortest < laddered.shortest { plain } else { laddered }
 }
 
 // Says what was cut, in the order of the drawing and by its times.

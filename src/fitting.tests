@@ -117,3 +117,16 @@ test "a skyline with ladders fits, and does no harm" (
     }
   }
 }
+
+test "a pyramid with a lock only loses half of its top if the slot would otherwise be refused" {
+  expect fitted("Lr2r2r1bSrS", 700, true) == "Lr2r2r1bS"
+  expect fitted("Lr2r2r1bSrS", 699, true) == fitted("Lr2r2r1bSrS", 699)
+  expect fitted("Lr2r2r1bSrS", 519, true) fails DoesNotFit { shortest: 520 }
+}
+
+test "a slot that's met without ladders is met with them" (pieces: Pieces) {
+  session = samples.session("{each("w", "Lr", "Lq")}{samples.spell_pieces(pieces)}")
+  _ = fit(session, 1) catch DoesNotFit { shortest } {
+    expect total_seconds(fit(session, shortest, true).intervals) <= shortest
+  }
+}
