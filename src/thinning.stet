@@ -18,6 +18,7 @@ pub data Site {
   fewest: Rounds = 1,  // How many of them have to stay.
   starts: List<Int>,
   body: Int,  // The intervals in one round, or in the whole ladder.
+  is_ladder: Bool = false,
 }
 
 // Returns whether the other repeat starts within this one's first round.
@@ -63,6 +64,7 @@ fn all_sites(steps: [Step], starts: [Int]) -> List<Site> {
         fewest: ladder.fewest_to_keep(),
         starts: own,
         body: size(step),
+        is_ladder: true,
       })
     }
 
@@ -164,6 +166,8 @@ fn adjust(
 // Lists the ways to remove or restore a round of one repeat. One that's restored may only be safe
 // if the repeats around it and inside it keep the same end, so that's tried too.
 fn ways_to_change(sites: [Site], choices: [Choice], at: Size, change: Int) -> List<List<Choice>> {
+  if sites[at].is_ladder { return ways_to_change_ladder(sites, choices, at, change) }
+
   var ways = List<List<Choice>>()
   for others_follow in [false, change > 0] {
     for keeps_first in [true, false] {
@@ -176,6 +180,35 @@ fn ways_to_change(sites: [Site], choices: [Choice], at: Size, change: Int) -> Li
       }
 
       ways.push_unique(changed)
+    }
+  }
+
+  ways
+}
+
+// A ladder's end recovery may be making up for rounds that went beside it. Then a rung can only go
+// or come back if that repeat, with those around it and inside it, keeps its other end.
+fn ways_to_change_ladder(
+  sites: [Site],
+  choices: [Choice],
+  at: Size,
+  change: Int,
+) -> List<List<Choice>> {
+  var changed = copy choices
+  changed[at].rounds += change
+  var ways: List<List<Choice>> = [changed]
+  previous = sites[..at].find_last_where(site => not site.holds(sites[at])) else at
+  next = min(at + 1, sites.size - 1)
+  for near in [at, previous, next] {
+    for keeps_first in [true, false] {
+      var turned = copy changed
+      for other, site in sites {
+        if not site.is_ladder and (site.holds(sites[near]) or sites[near].holds(site)) {
+          turned[other].keeps_first = keeps_first
+        }
+      }
+
+      ways.push_unique(turned)
     }
   }
 

@@ -172,3 +172,12 @@ test "no rung or round goes if there's room to keep it" {
   drawn = samples.intervals(ladders_among_other_work())
   expect_no_needless_cut(drawn, fold(drawn, true), List.filled_by(6, at => 500 + at * 300))
 }
+
+// In each of these, the ladder's first recovery can make up for rounds that went before it.
+test "a rung can go or come back once the repeat beside it keeps its other end" {
+  expect thinned("wSmSeSmSz3q2r1rU", 1, true) == "wSzr1rU"
+  expect_least_possible(each("eSbSbSr4q3q2r1z4q3q2r1z4q3q2r1eS", "Tr2r3r1q2r3r1z4q3r2r1qrU"), true)
+
+  drawn = samples.intervals(each("TbSqSzSqSm2z3z1qw", "TrTrTrTmz2q3q1bb2q3q1ze"))
+  expect_no_needless_cut(drawn, fold(drawn, true), [836, 1303])
+}
