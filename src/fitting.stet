@@ -1,10 +1,9 @@
 // Refits a session to a shorter slot.
 import ./remains { all_seconds, is_cut_from, locked_ones, shorten, shortened }
-import ./repeats { Step, unfolded }
-import ./rounds
-import ./rungs { RungCut, is_cut_by_rungs }
+import ./repeats { Step, in_ladders, unfolded }
+import ./rungs { RungCut, is_cut_by_rungs, loses_no_rung }
 import ./safety { is_safe }
-import ./thinning { Site, Thinned }
+import ./thinning { Site, Thinned, is_safe_cut }
 import ./trimming { fully_trimmed, is_trimmed_from }
 import ./units { Effort, Length, clock }
 import ./workout { Interval, Workout, total_seconds }
@@ -27,14 +26,30 @@ pub fn fit(session: Workout, slot: Length, with_ladders: Bool = false) -> Fitted
       and total_seconds(result.intervals) <= slot
   }
 
-  // Nothing goes but whole rounds of the written repeats, and time from stretches marked easy.
-  spec written = repeats.fold(drawn, session.hard_from)
+  // Nothing goes but whole rounds of the written repeats, the biggest rungs of the written ladders,
+  // and time from stretches marked easy. Ladders are only set aside if they don't meet the slot.
+  spec plain = repeats.fold(drawn, session.hard_from)
+  spec written = if with_ladders { repeats.find_ladders(plain, session.hard_from) } else { plain }
+  claim if succeeds { is_trimmed_from(drawn, result.untrimmed.kept, result.kept) }
   claim if succeeds {
     is_cut_by_rungs(written, result.untrimmed)
-      and is_trimmed_from(drawn, result.untrimmed.kept, result.kept)
+      or (plan(drawn, written, session.hard_from, slot).shortest > slot
+        and is_cut_by_rungs(plain, result.untrimmed)
+        and loses_no_rung(result.untrimmed))
   }
 
-  // It's never refused if trimming is enough, and then no round goes. Trimming stops at the slot.
+  claim if succeeds and not with_ladders { loses_no_rung(result.untrimmed) }
+
+  // A slot that's met without ladders is met with them.
+  spec is_met_without_ladders = plan(drawn, plain, session.hard_from, slot).shortest <= slot
+  claim if with_ladders {
+    succeeds or not is_met_without_ladders
+  } else {
+    succeeds == is_met_without_ladders
+  }
+
+  // It's never refused if trimming is enough, and then no round or rung goes. Trimming stops at the
+  // slot.
   spec whole = all_seconds(drawn)
   claim if fully_trimmed(drawn, whole, session.hard_from) <= slot {
     succeeds and result.untrimmed.kept == whole
@@ -47,7 +62,9 @@ pub fn fit(session: Workout, slot: Length, with_ladders: Bool = false) -> Fitted
   // A refusal offers a longer time, which a safe version really takes.
   claim if fails DoesNotFit { shortest: offer } {
     offer > slot and any cut: RungCut {
-      thinning.is_safe_cut(drawn, written, session.hard_from, cut)
+      (is_safe_cut(drawn, written, session.hard_from, cut)
+          or is_safe_cut(drawn, plain, session.hard_from, cut))
+        and (with_ladders or loses_no_rung(cut))
         and fully_trimmed(drawn, cut.kept, session.hard_from) == offer
     }
   }
@@ -60,7 +77,9 @@ pub fn fit(session: Workout, slot: Length, with_ladders: Bool = false) -> Fitted
 
   claim if succeeds {
     every work in drawn {
-      if work.is_hard(session.hard_from) { result.intervals.has(work) }
+      if work.is_hard(session.hard_from) and not (with_ladders and in_ladders(written).has(work)) {
+        result.intervals.has(work)
+      }
     }
   }
 
@@ -75,10 +94,13 @@ pub fn fit(session: Workout, slot: Length, with_ladders: Bool = false) -> Fitted
   if shortest > slot { fail DoesNotFit { shortest } }
 
   kept = trimming.trim(intervals, thinned.cut.kept, hard_from, slot, session.scale)
+  proof rungs.no_ladder_no_loss(steps, thinned.cut)
   prove every work in drawn {
-    if work.is_hard(hard_from) { shortened(drawn, kept).has(work) }
+    if work.is_hard(hard_from) and not in_ladders(steps).has(work) {
+      shortened(drawn, kept).has(work)
+    }
   } by {
-    rounds.hard_work_stays(steps, thinned.cut.by_rounds.steps, hard_from, work)
+    rungs.other_work_stays(steps, thinned.cut, hard_from, work)
     remains.still_there(drawn, thinned.cut.kept, kept, work, hard_from)
   }
 

@@ -21,9 +21,11 @@ pub spec fn shortened(drawn: [Interval], kept: [Int]) -> [Interval] {
   before + [Interval { ..last, seconds }]
 }
 
-// Keeping `kept` of `drawn` leaves just `remaining`.
+// Keeping `kept` of `drawn` leaves just `remaining`, with nothing trimmed.
 pub spec fn leaves(drawn: [Interval], kept: [Int], remaining: [Interval]) -> Bool {
-  kept.size == drawn.size and shortened(drawn, kept) == remaining
+  kept.size == drawn.size
+    and shortened(drawn, kept) == remaining
+    and every at in 0..drawn.size { kept[at] == 0 or kept[at] == drawn[at].seconds }
 }
 
 pub spec fn all_seconds(drawn: [Interval]) -> [Int] { drawn.map(interval => Int(interval.seconds)) }

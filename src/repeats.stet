@@ -60,9 +60,20 @@ pub spec fn rests_between_rounds(steps: [Step], hard_from: Effort) -> Bool {
   }
 }
 
+// The rungs and recoveries of every ladder, at any depth.
+pub spec fn in_ladders(steps: [Step]) -> [Interval] {
+  last = steps.last() else return []
+  before = in_ladders(steps[..steps.size - 1])
+  match last {
+    :single(_) => before
+    :repeat(repeat) => before + in_ladders(repeat.body)
+    :ladder(ladder) => before + ladder.intervals
+  }
+}
+
 pub fn fold(intervals: [Interval], hard_from: Effort) -> List<Step> {
   claim unfolded(result) == intervals
-  claim rests_between_rounds(result, hard_from)
+  claim rests_between_rounds(result, hard_from) and in_ladders(result) == []
 
   fold_part(intervals, 0, intervals.size, hard_from, Patterns.new(intervals, hard_from))
 }
@@ -76,7 +87,7 @@ fn fold_part(
 ) -> List<Step> {
   require start <= end <= intervals.size
   claim unfolded(result) == intervals[start..end]
-  claim rests_between_rounds(result, hard_from)
+  claim rests_between_rounds(result, hard_from) and in_ladders(result) == []
 
   var steps = List<Step>(), at = start
   while at < end {
@@ -134,7 +145,10 @@ pub fn find_ladders(steps: [Step], hard_from: Effort) -> List<Step> {
 
   var found = List<Step>(), at: Size = 0
   while at < steps.size {
+    invariant at <= steps.size and unfolded(found) == unfolded(steps[..at])
+
     if longest_ladder(steps[at..], hard_from) is some((ladder, count)) {
+      proof unfolds_in_parts(steps[..at], steps[at..at + count])
       found.push(:ladder(ladder))
       at += count
     } else {
@@ -197,4 +211,8 @@ pub fn repeat_items<T: Copy>(body: [T], between: [T], rounds: Rounds) -> List<T>
   }
 
   items
+}
+
+proof fn unfolds_in_parts(first: [Step], second: [Step]) {
+  claim unfolded(first + second) == unfolded(first) + unfolded(second)
 }

@@ -1,8 +1,10 @@
 // What it is to remove rungs from ladders, once rounds have been removed from repeats. As in the
 // safety module, `kept` has the seconds that remain of each drawn interval.
+part proofs/rungs
+
 import ./ladders { Ladder }
-import ./remains
-import ./repeats { Step, repeated, unfolded }
+import ./remains { shortened }
+import ./repeats { Step, in_ladders, repeated, rests_between_rounds, unfolded }
 import ./rounds { Choice, Cut, is_cut_by_rounds }
 import ./safety
 import ./units { Effort }
@@ -31,6 +33,10 @@ pub spec fn is_cut_by_rungs(steps: [Step], cut: RungCut) -> Bool {
     }
 }
 
+pub spec fn loses_no_rung(cut: RungCut) -> Bool {
+  cut.kept == cut.by_rounds.kept and not cut.lost_rungs.has(true)
+}
+
 spec fn follows(fate: Fate, before: Int, after: Int) -> Bool {
   match fate {
     :stays => after == before
@@ -54,10 +60,12 @@ pub spec fn are_fates_of(steps: [Step], fates: [Fate]) -> Bool {
       size = unfolded(repeat.body).size
       size <= own.size
         and are_fates_of(repeat.body, own[..size])
-        and own == repeated(own[..size], repeat.between.map(_ => Fate.stays), repeat.rounds)
+        and own == repeated(own[..size], staying(repeat.between), repeat.rounds)
     }
   }
 }
+
+spec fn staying(intervals: [Interval]) -> [Fate] { intervals.map(_ => Fate.stays) }
 
 // A rung stays, and each that stays is smaller than each that goes, or is equal and earlier. A
 // recovery shares the fate of the rungs beside it. With a lock anywhere, everything stays.
@@ -84,11 +92,12 @@ pub spec fn loses_only_biggest(ladder: [Interval], fates: [Fate]) -> Bool {
 
 pub fn keep_all(drawn: [Interval], steps: [Step]) -> RungCut {
   proved require unfolded(steps) == drawn
-  claim is_cut_by_rungs(steps, result) and result.kept == remains.all_seconds(drawn)
+  claim is_cut_by_rungs(steps, result) by { all_may_stay(steps) }
+  claim result.kept == remains.all_seconds(drawn)
 
   RungCut {
     by_rounds: rounds.keep_all(drawn, steps),
-    fates: proof_only(drawn.map(_ => Fate.stays)),
+    fates: proof_only(staying(drawn)),
     kept: remains.whole(drawn),
     lost_rungs: List.filled(drawn.size, false),
   }
@@ -105,6 +114,15 @@ pub fn remove(drawn: [Interval], steps: [Step], hard_from: Effort, choices: [Cho
   var kept = copy by_rounds.kept, lost_rungs = List.filled(kept.size, false)
   var undecided = List<Size>()
   for at, fate in fates {
+    invariant kept.size == fates.size == lost_rungs.size
+    invariant every index in 0..fates.size {
+      is_lost = index < at and fates[index] is :goes and by_rounds.kept[index] > 0
+      lost_rungs[index] == is_lost
+        and kept[index] == if is_lost { 0 } else { by_rounds.kept[index] }
+    }
+
+    invariant every index in undecided { index < at and fates[index] is :stays_if_needed }
+
     if kept[at] <= 0 { continue }
 
     match fate {
@@ -120,6 +138,9 @@ pub fn remove(drawn: [Interval], steps: [Step], hard_from: Effort, choices: [Cho
   // Of two that make up for each other, as inside a pyramid, the shorter or else the later goes.
   undecided.sort_by(at => (drawn[at].seconds, -at))
   for at in undecided {
+    invariant kept.size == fates.size
+      and every index in 0..fates.size { follows(fates[index], by_rounds.kept[index], kept[index]) }
+
     if not is_needed(drawn, kept, hard_from, at) { kept[at] = 0 }
   }
 
@@ -146,12 +167,16 @@ fn fates_of(steps: [Step], choices: [Choice]) -> (List<Fate>, Size) {
   claim are_fates_of(steps, result.0) and result.0.size == unfolded(steps).size
 
   var fates = List<Fate>(), used: Size = 0
-  for step in steps {
+  for at, step in steps {
+    invariant are_fates_of(steps[..at], fates) and fates.size == unfolded(steps[..at]).size
+
     match step {
       :single(_) => fates.push(:stays)
       :repeat(repeat) => {
         (body, inside) = fates_of(repeat.body, choices[used + 1..])
         between = repeat.between.map(_ => Fate.stays)
+        proof repeated_fates(unfolded(repeat.body), body, repeat.between, repeat.rounds)
+        prove identical(between, staying(repeat.between))
         fates.append(repeats.repeat_items(body, between, repeat.rounds))
         used += 1 + inside
       }
@@ -170,21 +195,27 @@ fn ladder_fates(ladder: Ladder, remaining: Int) -> List<Fate> {
   claim loses_only_biggest(ladder.intervals, result)
 
   intervals = ladder.intervals
+  if remaining == ladder.rung_count() { return List.filled(intervals.size, :stays) }
+
   by_size =
     List.filled_by(ladder.rung_count(), rung => rung * 2).sorted_by(at => rank(intervals, at))
-  biggest = rank(intervals, by_size[remaining - 1])
-  List.filled_by(intervals.size, at => {
-    // For a rung, both of these are itself.
-    before_stays = rank(intervals, at - at % 2) <= biggest
-    after_stays = rank(intervals, at + at % 2) <= biggest
+  biggest_left = by_size[remaining - 1]
+  limit = rank(intervals, biggest_left)
+  fates = List.filled_by(intervals.size, at => {
+    // For a rung, both of these are about the rung itself.
+    before_stays = rank(intervals, at - at % 2) <= limit
+    after_stays = rank(intervals, at + at % 2) <= limit
     if before_stays != after_stays {
-      :stays_if_needed
+      Fate.stays_if_needed
     } else if before_stays {
       :stays
     } else {
       :goes
     }
   })
+
+  prove biggest_left % 2 == 0 and fates[biggest_left] is :stays
+  fates
 }
 
 // Rungs go from the highest rank down: the biggest first, and of two equals, the later.
