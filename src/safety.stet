@@ -44,7 +44,8 @@ pub spec fn are_hard_neighbors(
 
 // `gap` is all that was drawn between the hard neighbors `before` and `after`. If it has no hard
 // intervals, it stays whole. Otherwise what remains makes up for the recovery at each of its ends.
-// It's also one of the recoveries in the gap, second for second, unless rungs went from there.
+// It's also one of the recoveries in the gap, second for second. Where rungs went, it only has
+// to be made of whole intervals.
 pub spec fn is_recovered(
   before: Interval,
   gap: [Interval],
@@ -58,9 +59,13 @@ pub spec fn is_recovered(
     return every at in 0..gap.size { kept[at] == gap[at].seconds }
   }
 
-  if not has_lost_rungs and not has_recovery(before, gap, after, shortened(gap, kept)) {
-    return false
+  is_whole = if has_lost_rungs {
+    every at in 0..gap.size { kept[at] == 0 or kept[at] == gap[at].seconds }
+  } else {
+    has_recovery(before, gap, after, shortened(gap, kept))
   }
+
+  if not is_whole { return false }
 
   every at in 0..gap.size {
     if gap[at].is_hard(hard_from) {
@@ -176,9 +181,21 @@ fn recovers(
   }
 
   last = gap.find_last_where(interval => interval.is_hard(hard_from)) else panic("one is hard")
-  (has_lost_rungs or finds_recovery(before, gap, after, shorten(gap, kept)))
-    and covers(gap, kept, gap[..first])
-    and covers(gap, kept, gap[last + 1..])
+  is_whole = if has_lost_rungs {
+    is_untrimmed(gap, kept)
+  } else {
+    finds_recovery(before, gap, after, shorten(gap, kept))
+  }
+
+  is_whole and covers(gap, kept, gap[..first]) and covers(gap, kept, gap[last + 1..])
+}
+
+fn is_untrimmed(gap: [Interval], kept: [Int]) -> Bool {
+  for at, interval in gap {
+    if kept[at] != 0 and kept[at] != interval.seconds { return false }
+  }
+
+  true
 }
 
 fn finds_recovery(

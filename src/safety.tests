@@ -55,3 +55,8 @@ test "where rungs go, a recovery still makes up for both of those that were draw
   expect not passes("1q3r2", "+xx++") and not passes("1r3q2", "++xx+")
   expect not passes("1r2r3mS", each("+++xx++", "++++x-+"))
 }
+
+test "where rungs go, nothing between hard intervals is trimmed" {
+  expect passes("1r2r3qeS", "+++xx+++")
+  expect not passes("1r2r3qeS", "++++x+/+") and not passes("1e2e3qeS", "+++/x+++")
+}
