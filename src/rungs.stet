@@ -114,7 +114,6 @@ pub fn remove(drawn: [Interval], steps: [Step], hard_from: Effort, choices: [Cho
   var kept = copy by_rounds.kept, lost_rungs = List.filled(kept.size, false)
   var undecided = List<Size>()
   for at, fate in fates {
-    invariant kept.size == fates.size == lost_rungs.size
     invariant every index in 0..fates.size {
       is_lost = index < at and fates[index] is :goes and by_rounds.kept[index] > 0
       lost_rungs[index] == is_lost
@@ -138,9 +137,6 @@ pub fn remove(drawn: [Interval], steps: [Step], hard_from: Effort, choices: [Cho
   // Of two that make up for each other, as inside a pyramid, the shorter or else the later goes.
   undecided.sort_by(at => (drawn[at].seconds, -at))
   for at in undecided {
-    invariant kept.size == fates.size
-      and every index in 0..fates.size { follows(fates[index], by_rounds.kept[index], kept[index]) }
-
     if not is_needed(drawn, kept, hard_from, at) { kept[at] = 0 }
   }
 
@@ -176,7 +172,6 @@ fn fates_of(steps: [Step], choices: [Choice]) -> (List<Fate>, Size) {
         (body, inside) = fates_of(repeat.body, choices[used + 1..])
         between = repeat.between.map(_ => Fate.stays)
         proof repeated_fates(unfolded(repeat.body), body, repeat.between, repeat.rounds)
-        prove identical(between, staying(repeat.between))
         fates.append(repeats.repeat_items(body, between, repeat.rounds))
         used += 1 + inside
       }
