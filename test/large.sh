@@ -36,3 +36,29 @@ END
 "$PROGRAM" fit large.sky 6h > short.sky
 "$PROGRAM" steps short.sky > out
 diff expected out
+
+# 100 sets of a pyramid of ten rungs are 2,000 intervals too.
+awk 'BEGIN {
+  split("1 2 3 4 5 5 4 3 2 1", widths)
+  for (set = 0; set < 100; set++) {
+    for (rung = 1; rung <= 10; rung++) {
+      top = top substr("#####", 1, widths[rung]) " "
+      bottom = bottom substr("######", 1, widths[rung] + 1)
+    }
+    top = top "  "; bottom = bottom "##"
+  }
+  print "150% |" top; print " 40% |" bottom; print "     +---------+"; print "     0         5:00"
+}' > pyramids.sky
+
+cat > expected <<'END'
+Workout, 6:00:00
+  45 sets of:
+    pyramid of 5 rungs:
+      0:30, 1:00, 1:30, 1:00, 0:30 at 150%
+      between rungs: 0:30 at 40%
+    1:30 at 40%
+END
+"$PROGRAM" steps pyramids.sky --ladders | grep -q 'pyramid of 10 rungs'
+"$PROGRAM" fit pyramids.sky 6h --ladders > short.sky
+"$PROGRAM" steps short.sky --ladders > out
+diff expected out
