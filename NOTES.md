@@ -2,18 +2,20 @@
 
 ## Open questions about the spec
 
-- **May a pyramid with a lock lose half of its doubled top, if the slot would otherwise be refused?**
-  A ladder with a lock loses nothing, but a slot that's met without `--ladders` is never refused with
-  it, and without it that top is a repeat of two reps. Here the slot wins: `fit` then gives just what
-  it gives without the option. The locked intervals themselves stay whole.
+- **May a pyramid with a lock lose half of its doubled top, if the slot would otherwise be
+  refused?** A ladder with a lock loses nothing, but a slot that's met without `--ladders` is never
+  refused with it, and without it that top is a repeat of two reps. Here the slot wins: `fit` then
+  gives just what it gives without the option. The locked intervals themselves stay whole.
 - **Which recovery stays when two ladders lose the ends that face each other,** and either recovery
-  would make the other needless? Here it's the longer, as inside a pyramid, or the earlier of equals.
+  would make the other needless? Here it's the longer, as inside a pyramid, or the earlier of
+  equals.
 
 ## Rules that must always hold
 
 1. Unfolding the written ladders and repeats gives exactly the intervals that I drew, to the second.
 2. Shortening never raises an effort, and never adds, lengthens or reorders anything. That covers
    each interval and each recovery, and not the session's average, which any trimming can raise.
+   Rule 3 has the one exception, for a recovery where rungs go.
 3. Shortening never cuts the recovery between two hard intervals that remain.
    - An interval is hard if it reaches 80% of baseline, unless the drawing sets another level. Below
      that nothing is protected: four efforts at 75% can lose all of the easy time between them.
@@ -33,7 +35,8 @@
    their recoveries. Every repeat keeps a round, and no kind of hard interval disappears but a rung.
 9. A slot that trimming alone can meet is never refused, and costs no round or rung.
 10. A ladder loses only its biggest rungs, and the same ones in every set. Those that remain are
-    whole and in order, and none is bigger than one that went. One always stays.
+    whole and in order, and none is bigger than one that went. One always stays. A ladder with a
+    locked rung or recovery loses nothing, unless rule 11 needs its doubled top.
 11. A slot that's met without `--ladders` is never refused with it.
 
 ## Other rules that a user would notice

@@ -117,26 +117,98 @@ The exit code is 1 if the session can't be fitted, 2 for a mistake in the input,
 lost. Folding 1,000 intervals takes a fraction of a second. At worst, 7,000 take about a minute and
 over 1 GB.
 
+## Ladders and pyramids
+
+With `--ladders`, `steps` writes out ladders and `fit` shortens them. `--flat` ignores it. This is
+examples/pyramid.sky:
+
+```
+title: Pyramid
+
+110% |         # ##  ###   ####    ###   ##  #
+ 60% |#####    # ##  ###   ####    ###   ##  #
+ 50% |########## ##  ###   ####    ###   ##  ####
+ 40% |###########################################
+     +---------+---------+---------+---------+---------+
+     0         10:00     20:00     30:00     40:00     50:00
+      wwwwweeee                               ccc
+
+w = "warm-up" locked
+e = "spin" easy min 1:00
+c = "cool-down" locked
+```
+
+```
+$ skyline steps examples/pyramid.sky --ladders
+Pyramid, 43:00
+  5:00 at 60% - warm-up [locked]
+  4:00 at 50% - spin [easy]
+  pyramid of 7 rungs:
+    1:00, 2:00, 3:00, 4:00, 3:00, 2:00, 1:00 at 110%
+    between rungs: 1:00, 2:00, 3:00, 4:00, 3:00, 2:00 at 40%
+  3:00 at 50% - cool-down [locked]
+```
+
+A ladder is three or more level, hard rungs, with one recovery between each two. The recoveries
+aren't hard, and differ only in time. A rung is bigger if it's longer, or as long and harder. The
+rungs keep getting bigger, or smaller, or in a pyramid, bigger and then smaller. Only a pyramid's
+top may be two equal rungs.
+
+An unrelated effort, such as an opener, can happen to fit that shape. Naming the recovery beside it
+keeps it out of the ladder.
+
+Once trimming isn't enough, `fit` removes rungs as it does rounds, starting with the biggest:
+
+```
+$ skyline fit examples/pyramid.sky 35m --ladders
+// Shortened from 43:00 to 35:00, to fit in 35:00. In the original:
+//   at 5:00, 4:00 spin trimmed to 3:00
+//   at 9:00, 7 rungs cut to 6
+title: Pyramid
+
+110% |        # ##  ###    ###   ##  #
+ 60% |#####   # ##  ###    ###   ##  #
+ 50% |######### ##  ###    ###   ##  ####
+ 40% |###################################
+     +---------+---------+---------+---------+
+     0         10:00     20:00     30:00     40:00
+      wwwwweee                        ccc
+
+w = "warm-up" locked
+e = "spin" easy min 1:00
+c = "cool-down" locked
+```
+
+One rung always stays. A ladder with a locked rung or recovery loses nothing, with one exception: a
+slot that's met without `--ladders` is never refused with it, and without it a pyramid's doubled top
+is a repeat that can lose a round.
+
 ## What's proved
 
 The proofs cover runs that end without a crash. All but the last two start from the intervals and
 baselines that were read.
 
-- Unfolding the repeats gives exactly the intervals that were read, to the second. Nothing hard is
-  put between rounds. This stops before the instructions are written as text.
+- Unfolding the ladders and repeats gives exactly the intervals that were read, to the second.
+  Nothing hard is put between rounds. This stops before the instructions are written as text.
 - A shortened session fits its slot. It's made of the original intervals, in order, with none longer
   and no effort changed.
-- Nothing goes but whole rounds of a repeat, with what's between them, and time from stretches that
-  are marked easy, down to their `min`. Every repeat keeps a round, and all of its sets keep the
-  same number of reps.
-- Every locked interval stays whole, and at least one of each kind of hard interval remains.
+- Nothing goes but whole rounds of a repeat, with what's between them, time from stretches that are
+  marked easy, down to their `min`, and with `--ladders`, rungs and the recoveries beside them.
+  Every repeat keeps a round, and all of its sets keep the same number of reps.
+- A ladder keeps a rung, and loses the same rungs in every set. Those that remain are whole, none is
+  bigger than one that went, and of two equals the later goes first.
+- A slot that's met without `--ladders` is met with it. If the search with ladders doesn't meet a
+  slot, the result may be one without them, where the point above doesn't apply and only rounds go.
+- Every locked interval stays whole. At least one of each kind of hard interval remains, unless it's
+  in a ladder and `--ladders` is given.
 - If two hard intervals remain and none was drawn between them, everything between them stays whole.
   If those between them have gone, what's left is a whole recovery that was drawn there between two
-  such intervals. It's at least as long and as easy as the ones drawn next to each of them. (Each
-  removal of rounds is tried against a check that's proved to match this rule.)
+  such intervals, or where rungs went, is made of whole intervals. Either way, it's at least as long
+  and as easy as the ones drawn next to each of them. (Each removal of rounds or rungs is tried
+  against a check that's proved to match this rule.)
 - A session that already fits keeps every second. If trimming the easy stretches outside the hard
-  work is enough, the slot is never refused and no round goes. Trimming never takes a session below
-  its slot. A refusal names a longer time, which some safe version takes.
+  work is enough, the slot is never refused and no round or rung goes. Trimming never takes a session
+  below its slot. A refusal names a longer time, which some safe version takes.
 - The `fit` command shortens the session that it read, with that drawing's own hard level, to the
   slot that was asked for.
 - The number for a target is the nearest to that share of the baseline, or the client's max if it
@@ -151,17 +223,21 @@ baselines that were read.
 - `fit` reads its new skyline back before it prints it. If that doesn't give exactly the shortened
   intervals and the same hard level, it crashes and prints no skyline. That this never happens is
   only tested.
+- `fit` would crash sooner than take a rung from a written ladder that has a lock. That its search
+  never asks for one is only tested.
 
 ## What's only tested
 
 - Reading skylines, labels, slots and baselines. That includes which units go with a pace, and
   which with a plain number.
 - That `steps` folds the session that it read.
+- Which intervals make up a ladder, and which of the recoveries beside a lost rung stay.
 - That each client's copy has their own targets, flat or folded, and how the numbers are written.
 - That the printed instructions say what was folded, and that the folding is the shortest.
 - That the comments above a new skyline say what changed, and that it keeps the coach's title,
   scale, rows and letters.
-- That `fit` finds a way when rounds have to go, removes no more of them than it has to, thins
-  repeats evenly, and meets the time that a refusal named. It's compared with an exhaustive search
-  on one and two blocks of repeats. It doesn't try every combination of cuts, so it could refuse a
-  slot that one of them would meet, or drop a round that one would keep.
+- That `fit` finds a way when rounds or rungs have to go, removes no more of them than it has to,
+  thins repeats and ladders evenly, and meets the time that a refusal named. It's compared with an
+  exhaustive search on one and two blocks of repeats, and on ladders among other work. It doesn't
+  try every combination of cuts, so it could refuse a slot that one of them would meet, or drop a
+  round or a rung that one would keep.
