@@ -207,8 +207,8 @@ baselines that were read.
   and as easy as the ones drawn next to each of them. (Each removal of rounds or rungs is tried
   against a check that's proved to match this rule.)
 - A session that already fits keeps every second. If trimming the easy stretches outside the hard
-  work is enough, the slot is never refused and no round or rung goes. Trimming never takes a session
-  below its slot. A refusal names a longer time, which some safe version takes.
+  work is enough, the slot is never refused and no round or rung goes. Trimming never takes a
+  session below its slot. A refusal names a longer time, which some safe version takes.
 - The `fit` command shortens the session that it read, with that drawing's own hard level, to the
   slot that was asked for.
 - The number for a target is the nearest to that share of the baseline, or the client's max if it
