@@ -2,13 +2,13 @@
 
 ## Open questions about the spec
 
-- **May a pyramid with a lock lose half of its doubled top, if the slot would otherwise be
-  refused?** A ladder with a lock loses nothing, but a slot that's met without `--ladders` is never
-  refused with it, and without it that top is a repeat of two reps. Here the slot wins: `fit` then
-  gives just what it gives without the option. The locked intervals themselves stay whole.
-- **Which recovery stays when two ladders lose the ends that face each other,** and either recovery
-  would make the other needless? Here it's the longer, as inside a pyramid, or the earlier of
-  equals.
+- **May `--skip` leave out a stretch that's locked, or that's between two hard intervals?** The
+  ticket's examples of names that can't be skipped have neither, but rules 3 and 4 say that both
+  stay whole. Here those rules win: the name is a mistake in the input, whatever the slot, even if
+  other stretches with that name could go.
+- **Does skipping make new repeats,** as when two equal jogs meet once the drills between them are
+  gone? Here it doesn't. Rounds and rungs go only from the repeats and ladders of the original, so
+  `fit` can refuse a slot that it would meet if the skyline were redrawn without the drills.
 
 ## Rules that must always hold
 
@@ -25,19 +25,23 @@
      breaking that stays.
    - Only where rungs go, it needn't be a single one that was drawn between two such intervals, so
      it can be longer than any that was drawn. It's still as long and as easy as both of those.
-   - A stretch between two hard intervals isn't trimmed, even if it's marked easy.
+   - A stretch between two hard intervals isn't trimmed or skipped, even if it's marked easy.
 4. A locked warm-up or cool-down always stays whole.
-5. A shortened session fits its slot, or I'm told that it can't.
+5. A shortened session fits its slot, with stretches skipped or not, or I'm told that it can't.
 6. The new skyline reads back as exactly the shortened session, with the same hard level.
 7. A client's targets come from their own baseline, and more effort never gives an easier target. A
    baseline that doesn't say which way it runs is refused.
-8. Shortening removes only whole rounds, time from easy stretches and, with `--ladders`, rungs and
-   their recoveries. Every repeat keeps a round, and no kind of hard interval disappears but a rung.
-9. A slot that trimming alone can meet is never refused, and costs no round or rung.
+8. Shortening removes only whole rounds, time from easy stretches, the stretches that I named with
+   `--skip` and, with `--ladders`, rungs and their recoveries. Every repeat keeps a round, less
+   what's skipped from it, and no kind of hard interval disappears but a rung.
+9. A slot that skipping and trimming alone can meet is never refused, and costs no round or rung.
 10. A ladder loses only its biggest rungs, and the same ones in every set. Those that remain are
     whole and in order, and none is bigger than one that went. One always stays. A ladder with a
     locked rung or recovery loses nothing, unless rule 11 needs its doubled top.
 11. A slot that's met without `--ladders` is never refused with it.
+12. A stretch that I named is left out whole, even if the session already fits, and freed time never
+    brings it back.
+13. If what's left after skipping fits the slot, nothing else goes or changes.
 
 ## Other rules that a user would notice
 
@@ -71,9 +75,19 @@
 - Rungs that go from an end take their recoveries along. If hard work remains on that side, the
   recovery next to the nearest remaining rung stays, unless what's left between is already as long
   and as easy. That's decided in each set, so the last set can differ from the others.
+- When two ladders lose the ends that face each other, and either recovery would make the other
+  needless, the longer stays, or the earlier of equals.
+- A pyramid with a lock loses half of its doubled top only if the slot would otherwise be refused.
+  `fit` then gives just what it gives without `--ladders`. The locked intervals stay whole.
+- A name for `--skip` is matched as a client's is, so spaces at its ends don't count, and one that's
+  only spaces is empty. Of several bad names, the first is reported.
+- Each skipped interval gets its own comment, even if its round goes too, or one letter covers
+  several.
+- What's between skipped rounds stays if there's room, and can otherwise go along with them, unless
+  that would leave no session at all.
 - A trimmed ramp keeps the efforts at both of its ends.
 - An easy stretch's `min` limits trimming. It can still go along with a round that it's part of.
-- A session that already fits is redrawn unchanged, and is never lengthened.
+- A session that already fits is redrawn unchanged but for what's skipped, and is never lengthened.
 - A redrawn skyline keeps the coach's scale, rows and letters, but not their comments. Its scale is
   made coarser if its time would need more columns than both 120 and the original.
 - A pace is scaled by speed, so 200% takes half the time. A pace has to be written as m:ss.
