@@ -729,3 +729,27 @@ test "a refusal's time allows for rungs, but not those of a locked ladder" with 
       == refused(1, "this can't fit in 21:00: the shortest safe version found is 31:00")
   })
 }
+
+test "a pyramid's top may differ from its ends, at the drawing's own hard level" with scenarios {
+  skyline = `
+    title: Steady hills
+    hard: 70%
+
+     78% |#       #
+     72% |#  ###  #
+     40% |#########
+         +---------+
+         0         10:00
+    `
+  expected = printed(`
+    Steady hills, 9:00
+      pyramid of 3 rungs:
+        1:00 at 78%
+        3:00 at 72%
+        1:00 at 78%
+        between rungs: 2:00 at 40%
+    `)
+  with_tool(() => {
+    expect run_command("steps - --ladders", input: skyline) == expected
+  })
+}
