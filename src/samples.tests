@@ -21,6 +21,11 @@ const kinds: List<(Char, Interval)> = [
   ('3', Interval { seconds: 180, from: 110, to: 110 }),
   ('4', Interval { seconds: 240, from: 110, to: 110 }),
   ('q', Interval { seconds: 150, from: 40, to: 40 }),
+
+  // These are for skipping. d and k have the same name, in different letter cases.
+  ('d', Interval { seconds: 100, from: 60, to: 60, name: "drills" }),
+  ('k', Interval { seconds: 50, from: 40, to: 60, name: "Drills" }),
+  ('j', Interval { seconds: 400, from: 50, to: 50, name: "jog home", role: :easy(200) }),
 ]
 
 pub fn intervals(letters: Str) -> List<Interval> {

@@ -1,0 +1,51 @@
+// Finds the stretches that a coach has asked to leave out, by their names.
+import unicode
+import ./units { Effort }
+import ./workout { Interval }
+
+pub table Reason | explanation: Str {
+  empty          | "the name is empty"
+  unknown        | "no interval has that name"
+  hard           | "a hard interval has that name"
+  locked         | "a locked interval has that name, and has to stay whole"
+  recovery       | "a recovery between hard intervals has that name, and has to stay whole"
+  nothing_left   | "that would leave no session at all"
+}
+
+// `names` are spelled as they were given.
+pub data CannotSkip { names: List<Text>, reason: Reason }
+
+// Marks the drawn intervals that have one of the names.
+pub fn choose(drawn: [Interval], hard_from: Effort, names: [Text]) -> List<Bool> {
+  keys = drawn.map(interval => unicode.name_key(interval.name))
+  work_start = drawn.find_where(interval => interval.is_hard(hard_from)) else drawn.size
+  work_end = drawn.find_last_where(interval => interval.is_hard(hard_from)) else 0
+  var skipped = List.filled(drawn.size, false), distinct = List<Text>()
+  for name in names {
+    key = unicode.name_key(name)
+    if key.is_empty() { fail CannotSkip { names: [name], reason: :empty } }
+
+    first = keys.find(key) else fail CannotSkip { names: [name], reason: :unknown }
+    if not skipped[first] { distinct.push(name) }
+    for at, interval in drawn {
+      if keys[at] != key { continue }
+      if must_stay(interval, hard_from, work_start < at < work_end) is some(reason) {
+        fail CannotSkip { names: [name], reason }
+      }
+
+      skipped[at] = true
+    }
+  }
+
+  if not names.is_empty() and not skipped.has(false) {
+    fail CannotSkip { names: distinct, reason: :nothing_left }
+  }
+
+  skipped
+}
+
+fn must_stay(interval: Interval, hard_from: Effort, is_in_work: Bool) -> Reason? {
+  if interval.is_hard(hard_from) { return :hard }
+  if interval.role is :locked { return :locked }
+  if is_in_work { :recovery } else { none }
+}
