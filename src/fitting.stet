@@ -3,6 +3,7 @@ import ./remains { all_seconds, is_cut_from, locked_ones, shorten, shortened }
 import ./repeats { Step, in_ladders, unfolded }
 import ./rungs { RungCut, is_cut_by_rungs, loses_no_rung }
 import ./safety { is_safe }
+import ./skipping { leave_out }
 import ./thinning { Site, Thinned, is_safe_cut }
 import ./trimming { fully_trimmed, is_trimmed_from }
 import ./units { Effort, Length, clock }
@@ -11,14 +12,20 @@ import ./workout { Interval, Workout, total_seconds }
 pub data Fitted {
   intervals: List<Interval>,
   kept: List<Int>,     // The seconds that remain of each drawn interval.
-  untrimmed: RungCut,  // The same, with rounds and rungs removed but nothing trimmed yet.
+  untrimmed: RungCut,  // The same, with rounds and rungs removed but nothing skipped or trimmed.
   changes: List<Text>,
 }
 
 pub data DoesNotFit { shortest: Int }
 
-// The hard work is the point of a session, so rounds and rungs only go if trimming isn't enough.
-pub fn fit(session: Workout, slot: Length, with_ladders: Bool = false) -> Fitted {
+// The hard work is the point of a session, so rounds and rungs only go if skipping and trimming
+// aren't enough. They go from the session as it was drawn, so that skipping makes no new repeats.
+pub fn fit(
+  session: Workout,
+  slot: Length,
+  with_ladders: Bool = false,
+  names_to_skip: [Text] = [],
+) -> Fitted {
   spec drawn = session.intervals
   claim if succeeds {
     is_safe(drawn, result.kept, result.untrimmed.lost_rungs, session.hard_from)
@@ -29,11 +36,12 @@ pub fn fit(session: Workout, slot: Length, with_ladders: Bool = false) -> Fitted
   // Nothing goes but whole rounds of the written repeats, the biggest rungs of the written ladders,
   // and time from stretches marked easy. Ladders are only set aside if they don't meet the slot.
   spec plain = repeats.fold(drawn, session.hard_from)
+  spec skips = skipping.choose(drawn, session.hard_from, names_to_skip)
   spec written = if with_ladders { repeats.find_ladders(plain, session.hard_from) } else { plain }
   claim if succeeds { is_trimmed_from(drawn, result.untrimmed.kept, result.kept) }
   claim if succeeds {
     is_cut_by_rungs(written, result.untrimmed)
-      or (plan(drawn, written, session.hard_from, slot).shortest > slot
+      or (plan(drawn, written, session.hard_from, skips, slot).shortest > slot
         and is_cut_by_rungs(plain, result.untrimmed)
         and loses_no_rung(result.untrimmed))
   }
@@ -41,7 +49,7 @@ pub fn fit(session: Workout, slot: Length, with_ladders: Bool = false) -> Fitted
   claim if succeeds and not with_ladders { loses_no_rung(result.untrimmed) }
 
   // A slot that's met without ladders is met with them.
-  spec is_met_without_ladders = plan(drawn, plain, session.hard_from, slot).shortest <= slot
+  spec is_met_without_ladders = plan(drawn, plain, session.hard_from, skips, slot).shortest <= slot
   claim if with_ladders {
     succeeds or not is_met_without_ladders
   } else {
@@ -84,16 +92,18 @@ pub fn fit(session: Workout, slot: Length, with_ladders: Bool = false) -> Fitted
   }
 
   (intervals, hard_from) = (session.intervals, session.hard_from)
+  skipped = skipping.choose(intervals, hard_from, names_to_skip)
   folded = repeats.fold(intervals, hard_from)
   Plan { steps, sites, thinned, shortest } = if with_ladders {
-    plan_with_ladders(intervals, folded, hard_from, slot)
+    plan_with_ladders(intervals, folded, hard_from, skipped, slot)
   } else {
-    plan(intervals, folded, hard_from, slot)
+    plan(intervals, folded, hard_from, skipped, slot)
   }
 
   if shortest > slot { fail DoesNotFit { shortest } }
 
-  kept = trimming.trim(intervals, thinned.cut.kept, hard_from, slot, session.scale)
+  kept =
+    trimming.trim(intervals, leave_out(skipped, thinned.cut.kept), hard_from, slot, session.scale)
   proof rungs.no_ladder_no_loss(steps, thinned.cut)
   prove every work in drawn {
     if work.is_hard(hard_from) and not in_ladders(steps).has(work) {
@@ -106,34 +116,53 @@ pub fn fit(session: Workout, slot: Length, with_ladders: Bool = false) -> Fitted
 
   proof remains.all_left(drawn)
   prove if whole.sum() <= slot { fully_trimmed(drawn, whole, hard_from) <= slot }
-  changes = describe_changes(intervals, sites, thinned, kept)
+  changes = describe_changes(intervals, sites, thinned, skipped, kept)
   Fitted { intervals: shorten(intervals, kept), kept, untrimmed: thinned.cut, changes }
 }
 
-// The cuts to make in `steps`, and the least time that trimming can then leave.
+// The cuts to make in `steps`, and the least time that skipping and trimming can then leave.
 type Plan { steps: List<Step>, sites: List<Site>, thinned: Thinned, shortest: Int }
 
-fn plan(drawn: [Interval], steps: [Step], hard_from: Effort, slot: Length) -> Plan {
+fn plan(
+  drawn: [Interval],
+  steps: [Step],
+  hard_from: Effort,
+  skipped: [Bool],
+  slot: Length,
+) -> Plan {
   proved require unfolded(steps) == drawn
 
   sites = thinning.find_sites(drawn, steps, hard_from)
-  thinned = thinning.thin(drawn, steps, hard_from, sites, slot)
-  Plan { steps, sites, thinned, shortest: trimming.shortest(drawn, thinned.cut.kept, hard_from) }
+  thinned = thinning.thin(drawn, steps, hard_from, sites, skipped, slot)
+  shortest = thinning.shortest(drawn, thinned.cut.kept, skipped, hard_from)
+  Plan { steps, sites, thinned, shortest }
 }
 
 // Ladders never cost a slot. A lock keeps a pyramid whole, for one, but not its top as a repeat.
-fn plan_with_ladders(drawn: [Interval], folded: [Step], hard_from: Effort, slot: Length) -> Plan {
+fn plan_with_ladders(
+  drawn: [Interval],
+  folded: [Step],
+  hard_from: Effort,
+  skipped: [Bool],
+  slot: Length,
+) -> Plan {
   proved require unfolded(folded) == drawn
 
-  laddered = plan(drawn, repeats.find_ladders(folded, hard_from), hard_from, slot)
+  laddered = plan(drawn, repeats.find_ladders(folded, hard_from), hard_from, skipped, slot)
   if laddered.shortest <= slot { return laddered }
 
-  plain = plan(drawn, folded, hard_from, slot)
+  plain = plan(drawn, folded, hard_from, skipped, slot)
   if plain.shortest < laddered.shortest { plain } else { laddered }
 }
 
 // Says what was cut, in the order of the drawing and by its times.
-fn describe_changes(drawn: [Interval], sites: [Site], thinned: Thinned, kept: [Int]) -> List<Text> {
+fn describe_changes(
+  drawn: [Interval],
+  sites: [Site],
+  thinned: Thinned,
+  skipped: [Bool],
+  kept: [Int],
+) -> List<Text> {
   var changes = List<(Int, Text)>()
   for at, site in sites {
     rounds = thinned.choices[at].rounds
@@ -144,10 +173,17 @@ fn describe_changes(drawn: [Interval], sites: [Site], thinned: Thinned, kept: [I
   }
 
   for at, interval in drawn {
-    if kept[at] == thinned.cut.kept[at] { continue }
+    if kept[at] == thinned.cut.kept[at] and not skipped[at] { continue }
 
     name = if interval.name.is_empty() { "easy stretch" } else { interval.name }
-    outcome = if kept[at] == 0 { "left out" } else { "trimmed to {clock(kept[at])}" }
+    outcome = if skipped[at] {
+      "skipped"
+    } else if kept[at] == 0 {
+      "left out"
+    } else {
+      "trimmed to {clock(kept[at])}"
+    }
+
     changes.push((at, "{clock(interval.seconds)} {name} {outcome}"))
   }
 

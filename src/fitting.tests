@@ -1,6 +1,7 @@
 import ./drawing
 import ./reading
 import ./samples { Level, Parts, Percent, Pieces, recoveries }
+import ./skipping { CannotSkip }
 
 fn fitted(letters: Str, slot: Length, with_ladders: Bool = false) -> Text {
   samples.letters(fit(samples.session(letters), slot, with_ladders).intervals)
@@ -129,4 +130,59 @@ test "a slot that's met without ladders is met with them" (pieces: Pieces) {
   _ = fit(session, 1) catch DoesNotFit { shortest } {
     expect total_seconds(fit(session, shortest, true).intervals) <= shortest
   }
+}
+
+fn without_drills(letters: Str, slot: Length, with_ladders: Bool = false) -> Fitted {
+  fit(samples.session(letters), slot, with_ladders, ["drills"])
+}
+
+fn skipped(letters: Str, slot: Length, with_ladders: Bool = false) -> Text {
+  samples.letters(without_drills(letters, slot, with_ladders).intervals)
+}
+
+test "skipping comes first, and the rest only makes up what's still over" {
+  expect [9999, 810, 809, 510, 509].map(slot => skipped("wdeSrSrSk", slot))
+    == ["weSrSrS", "weSrSrS", "we299SrSrS", "wSrSrS", "we89SrS"]
+  expect skipped("wdeSrSrSk", 329) fails DoesNotFit { shortest: 330 }
+  expect skipped("d1r2r3", 480, true) == "1r2r3" and skipped("d1r2r3", 479, true) == "1r2"
+}
+
+test "a skipped stretch isn't held back by its min, and doesn't get freed time" {
+  short = fit(samples.session("eTrTj"), 539, false, ["jog home"])
+  expect samples.letters(short.intervals) == "e299T"
+}
+
+test "a name that can't be skipped is refused before the slot is" {
+  expect skipped("SdS", each(1, 9999)) fails CannotSkip { reason: :recovery, .. }
+}
+
+test "stretches that only meet once others are skipped aren't a repeat" {
+  expect skipped("rdrS", 149) fails DoesNotFit { shortest: 150 }
+  expect skipped("rdrS", 150) == "rrS"
+}
+
+test "what's between skipped rounds stays if there's room" {
+  expect [150, 149, 89].map(slot => skipped("drdrdS", slot)) == ["rrS", "rS", "S"]
+}
+
+test "a session never loses the last of what's between skipped rounds" {
+  letters = each("drd", "drdrd", "ddrddrdd")
+  expect skipped(letters, 60) == "r" and skipped(letters, 59) fails DoesNotFit { shortest: 60 }
+}
+
+test "each skipped stretch is listed among the changes, as the drawing spells it" {
+  expect without_drills("deSrSrSk", 130).changes == [
+    "at 0:00, 1:40 drills skipped",
+    "at 1:40, 5:00 easy stretch trimmed to 0:10",
+    "at 6:40, 3 reps cut to 2",
+    "at 10:10, 0:50 Drills skipped",
+  ]
+
+  expect without_drills("dmdmS", 150).changes
+    == ["at 0:00, 2 reps cut to 1", "at 0:00, 1:40 drills skipped", "at 3:40, 1:40 drills skipped"]
+}
+
+test "a repeat that's skipped whole isn't said to be cut" {
+  expect without_drills("ddSrS", 30).changes
+    == ["at 0:00, 1:40 drills skipped", "at 1:40, 1:40 drills skipped", "at 3:20, 2 reps cut to 1"]
 }

@@ -8,6 +8,7 @@ import ./fitting { DoesNotFit }
 import ./instructions
 import ./reading
 import ./repeats
+import ./skipping { CannotSkip }
 import ./source { Mistake }
 import ./units { Effort, Length, clock }
 import ./workout { Interval, Workout }
@@ -26,10 +27,12 @@ data StepsOptions {
 } where only is none or clients is not none, "--only needs --clients"
 
 data FitOptions {
-  ladders: Bool,  // shorten ladders and pyramids too, by their biggest rungs
+  ladders: Bool,     // shorten ladders and pyramids too, by their biggest rungs
+  skip: List<Text>,  // leave out the stretches that have this name
 }
 
 StepsOptions is cli.Cli { clients as "-c --clients FILE", only as "--only NAME" }
+FitOptions is cli.Cli { skip as "--skip NAME" }
 Command is cli.Cli
 
 table Problem | exit_code: u8 {
@@ -88,10 +91,11 @@ fn fit(file: cli.FileOrDash, slot_text: Str, options: FitOptions) -> Text {
   // printed, with the drawing's own hard level at both ends.
   claim if succeeds {
     any load<Workout>(_, _) returned drawn {
-      any fitting.fit(given, time, with_ladders) returned short {
+      any fitting.fit(given, time, with_ladders, names) returned short {
         identical(given, drawn)
           and units.parse_time(slot_text) == some(time)
           and with_ladders == options.ladders
+          and names == options.skip
           and reads_as(result, short.intervals, drawn.hard_from)
       }
     }
@@ -101,10 +105,16 @@ fn fit(file: cli.FileOrDash, slot_text: Str, options: FitOptions) -> Text {
     else fail bad_input("expected a slot such as 30m, 1h15m or 22:30, not '{slot_text}'")
 
   session = load(file, reading.read_workout)
-  fitted = fitting.fit(session, slot, options.ladders) catch DoesNotFit { shortest } {
-    message =
-      "this can't fit in {clock(slot)}: the shortest safe version found is {clock(shortest)}"
-    fail Failure { problem: :too_long, message }
+  fitted = fitting.fit(session, slot, options.ladders, options.skip) catch e {
+    fail match e {
+      CannotSkip { names, reason } => {
+        bad_input("can't skip '{names.join("' and '")}': {reason.explanation}")
+      }
+      DoesNotFit { shortest } => Failure {
+        problem: :too_long,
+        message: "this can't fit in {clock(slot)}: the shortest safe version found is {clock(shortest)}",
+      }
+    }
   }
 
   before = clock(workout.total_seconds(session.intervals))

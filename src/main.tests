@@ -753,3 +753,47 @@ test "a pyramid's top may differ from its ends, at the drawing's own hard level"
     expect run_command("steps - --ladders", input: skyline) == expected
   })
 }
+
+const track_night = `
+  title: Track night
+
+  110% |                   ###  ###  ###  ###
+   60% |##########     #######  ###  ###  #########
+   50% |######################  ###  ###  #############
+   40% |###############################################
+       +---------+---------+---------+---------+---------+
+       0         10:00     20:00     30:00     40:00     50:00
+        wwwwwwwwwwdddddeeeerrr  rrr  rrr  rrrhhhhhhcccc
+
+  w = "warm-up" locked
+  d = "drills"
+  e = "spin" easy min 1:00
+  r = "effort"
+  h = "jog home" easy min 3:00
+  c = "cool-down" locked
+  `
+
+test "a stretch is skipped even if the session already fits" with scenarios {
+  expected = printed(`
+    // Shortened from 47:00 to 42:00, to fit in 50:00. In the original:
+    //   at 10:00, 5:00 drills skipped
+    title: Track night
+
+    110% |              ###  ###  ###  ###
+     60% |#################  ###  ###  #########
+     50% |#################  ###  ###  #############
+     40% |##########################################
+         +---------+---------+---------+---------+---------+
+         0         10:00     20:00     30:00     40:00     50:00
+          wwwwwwwwwweeeerrr  rrr  rrr  rrrhhhhhhcccc
+
+    w = "warm-up" locked
+    e = "spin" easy min 1:00
+    r = "effort"
+    h = "jog home" easy min 3:00
+    c = "cool-down" locked
+    `)
+  with_tool(() => {
+    expect run_command("fit - 50m --skip drills", input: track_night) == expected
+  })
+}

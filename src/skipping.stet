@@ -49,3 +49,10 @@ fn must_stay(interval: Interval, hard_from: Effort, is_in_work: Bool) -> Reason?
   if interval.role is :locked { return :locked }
   if is_in_work { :recovery } else { none }
 }
+
+// `kept` has the seconds that remain of each drawn interval, as in the safety module.
+pub fn leave_out(skipped: [Bool], kept: [Int]) -> List<Int> {
+  require skipped.size == kept.size
+
+  List.filled_by(kept.size, at => if skipped[at] { 0 } else { kept[at] })
+}

@@ -5,6 +5,7 @@ import ./repeats { Rounds, Step, unfolded }
 import ./rounds { Choice }
 import ./rungs { RungCut, is_cut_by_rungs }
 import ./safety { is_safe }
+import ./skipping { leave_out }
 import ./trimming
 import ./units { Effort }
 import ./workout { Interval }
@@ -84,19 +85,26 @@ fn size(step: Step) -> Int {
   }
 }
 
-// Removes rounds until trimming can do the rest, or until no more can safely go. Every repeat keeps
-// at least one.
+// Returns the session's length once it's had its stretches skipped, and been trimmed all it can be.
+pub fn shortest(drawn: [Interval], kept: [Int], skipped: [Bool], hard_from: Effort) -> Int {
+  trimming.shortest(drawn, leave_out(skipped, kept), hard_from)
+}
+
+// Removes rounds until skipping and trimming can do the rest, or until no more can safely go. Every
+// repeat keeps at least one. The cut still has the skipped stretches in it.
 pub fn thin(
   drawn: [Interval],
   steps: [Step],
   hard_from: Effort,
   sites: [Site],
+  skipped: [Bool],
   slot: Int,
 ) -> Thinned {
   proved require unfolded(steps) == drawn
   claim is_safe_cut(drawn, steps, hard_from, result.cut)
   spec whole = remains.all_seconds(drawn)
-  spec is_trimming_enough = trimming.fully_trimmed(drawn, whole, hard_from) <= slot
+  spec is_trimming_enough =
+    trimming.fully_trimmed(drawn, leave_out(skipped, whole), hard_from) <= slot
   claim if is_trimming_enough { result.cut.kept == whole }
 
   var plan = Thinned {
@@ -104,9 +112,9 @@ pub fn thin(
     cut: rungs.keep_all(drawn, steps),
   }
 
-  while trimming.shortest(drawn, plan.cut.kept, hard_from) > slot {
-    plan = adjust(drawn, steps, hard_from, sites, plan.choices, -1, _ => true)
-      else collapse(drawn, steps, hard_from, sites, plan.choices)
+  while shortest(drawn, plan.cut.kept, skipped, hard_from) > slot {
+    plan = adjust(drawn, steps, hard_from, sites, plan.choices, -1, kept => has_time(kept, skipped))
+      else collapse(drawn, steps, hard_from, sites, plan.choices, kept => has_time(kept, skipped))
       else return plan
   }
 
@@ -121,10 +129,13 @@ pub fn thin(
       sites,
       plan.choices,
       1,
-      kept => trimming.shortest(drawn, kept, hard_from) <= slot,
+      kept => shortest(drawn, kept, skipped, hard_from) <= slot,
     ) else return plan
   }
 }
+
+// If a repeat's rounds are skipped, what's between them may be all that's left of the session.
+fn has_time(kept: [Int], skipped: [Bool]) -> Bool { leave_out(skipped, kept).sum() > 0 }
 
 spec fn is_full(sites: [Site], choices: [Choice]) -> Bool {
   choices.size == sites.size
@@ -224,6 +235,7 @@ fn collapse(
   hard_from: Effort,
   sites: [Site],
   choices: [Choice],
+  accepts: fn([Int]) -> Bool,
 ) -> Thinned? {
   proved require unfolded(steps) == drawn
   claim if result is some(plan) { is_safe_cut(drawn, steps, hard_from, plan.cut) }
@@ -241,7 +253,7 @@ fn collapse(
         }
 
         cut = rungs.remove(drawn, steps, hard_from, changed)
-        if safety.check(drawn, cut.kept, cut.lost_rungs, hard_from) {
+        if safety.check(drawn, cut.kept, cut.lost_rungs, hard_from) and accepts(cut.kept) {
           return Thinned { choices: changed, cut }
         }
       }
