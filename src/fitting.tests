@@ -1,6 +1,6 @@
 import ./drawing
 import ./reading
-import ./samples { Level, Parts, Percent, Pieces, recoveries }
+import ./samples { Level, Pairs, Parts, Percent, Pieces, recoveries }
 import ./skipping { CannotSkip }
 
 fn fitted(letters: Str, slot: Length, with_ladders: Bool = false) -> Text {
@@ -185,4 +185,53 @@ test "each skipped stretch is listed among the changes, as the drawing spells it
 test "a repeat that's skipped whole isn't said to be cut" {
   expect without_drills("ddSrS", 30).changes
     == ["at 0:00, 1:40 drills skipped", "at 1:40, 1:40 drills skipped", "at 3:20, 2 reps cut to 1"]
+}
+
+// This uses nothing from the skipping module or the safety module.
+test "a skyline with stretches skipped fits, and does no harm" (
+  before: Pairs,
+  pieces: Pieces,
+  after: Pairs,
+  percent: Percent,
+  with_ladders: Bool,
+) {
+  letters =
+    "{samples.spell_pairs(before)}d{samples.spell_pieces(pieces)}{samples.spell_pairs(after)}"
+  session = samples.session(letters)
+  drawn = session.intervals
+  left = samples.intervals(letters.replace("d", "").replace("k", ""))
+  if left.is_empty() {
+    expect without_drills(letters, 1, with_ladders) fails CannotSkip { reason: :nothing_left, .. }
+    return
+  }
+
+  expect without_drills(letters, total_seconds(left), with_ladders).intervals == left
+
+  var slot: Length = max(total_seconds(left) * percent / 100, 1)
+  short = without_drills(letters, slot, with_ladders) catch DoesNotFit { shortest } {
+    expect shortest > slot
+    slot = shortest
+    without_drills(letters, slot, with_ladders)
+  }
+
+  found =
+    reading.read_workout(drawing.draw(Workout { ..session, intervals: short.intervals })).intervals
+  expect found == short.intervals and 0 < total_seconds(found) <= slot
+  expect found.all(interval => interval.name is not "drills" | "Drills")
+  expect found.filter(it => it.role is :locked) == drawn.filter(it => it.role is :locked)
+  expect short.changes.count(change => change.ends_with("skipped")) == drawn.size - left.size
+  if not with_ladders {
+    for recovery in recoveries(found, 80) { expect recoveries(drawn, 80).has(recovery) }
+  }
+}
+
+test "a slot that's met without skipping is met with it" (
+  before: Pairs,
+  parts: Parts,
+  after: Pairs,
+) {
+  letters = "{samples.spell_pairs(before)}dS{samples.spell(parts)}{samples.spell_pairs(after)}"
+  _ = fitted(letters, 1) catch DoesNotFit { shortest } {
+    expect total_seconds(without_drills(letters, shortest).intervals) <= shortest
+  }
 }

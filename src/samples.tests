@@ -145,3 +145,26 @@ fn spell_climb(climb: Climb) -> Text {
 
   List.filled(climb.sets, set).join(climb.pause.letter)
 }
+
+pub table Aside | letter: Str {
+  drills        | "d"
+  ramp          | "k"
+  jog           | "j"
+  walk          | "r"
+  tempo         | "m"
+  rest          | "z"
+  easy          | "e"
+}
+
+// What's before or after the work. Each pair is repeated, and may end without its second.
+pub data Pair { first: Aside, second: Aside, rounds: Sets, has_last: Bool }
+pub type Pairs = List<Pair> where it.size <= 2
+
+pub fn spell_pairs(pairs: Pairs) -> Text {
+  spelled = pairs.map(pair => {
+    List.filled(pair.rounds, pair.first.letter).join(pair.second.letter)
+      + if pair.has_last { pair.second.letter } else { "" }
+  })
+
+  spelled.join("")
+}
