@@ -15,19 +15,60 @@ pub table Reason | explanation: Str {
 // `names` are spelled as they were given.
 pub data CannotSkip { names: List<Text>, reason: Reason }
 
+pub spec fn is_called(interval: Interval, name: Text) -> Bool {
+  unicode.name_key(interval.name) == unicode.name_key(name)
+}
+
+pub spec fn is_named(interval: Interval, names: [Text]) -> Bool {
+  any name in names { is_called(interval, name) }
+}
+
+// It isn't locked or hard, and doesn't come between two hard intervals.
+pub spec fn may_go(drawn: [Interval], hard_from: Effort, at: Int) -> Bool {
+  0 <= at < drawn.size
+    and drawn[at].role is not :locked
+    and ((every before in 0..at + 1 { not drawn[before].is_hard(hard_from) })
+      or every after in at..drawn.size { not drawn[after].is_hard(hard_from) })
+}
+
+// Each name is some interval's, all that have it may go, and something is left.
+pub spec fn can_skip(drawn: [Interval], hard_from: Effort, names: [Text]) -> Bool {
+  (every name in names {
+    not unicode.name_key(name).is_empty() and any interval in drawn { is_called(interval, name) }
+  })
+    and (every at in 0..drawn.size {
+      if is_named(drawn[at], names) { may_go(drawn, hard_from, at) }
+    })
+    and (names.size == 0 or any interval in drawn { not is_named(interval, names) })
+}
+
 // Marks the drawn intervals that have one of the names.
 pub fn choose(drawn: [Interval], hard_from: Effort, names: [Text]) -> List<Bool> {
+  claim succeeds == can_skip(drawn, hard_from, names)
+  claim if succeeds { result == drawn.map(interval => is_named(interval, names)) }
+
   keys = drawn.map(interval => unicode.name_key(interval.name))
   work_start = drawn.find_where(interval => interval.is_hard(hard_from)) else drawn.size
   work_end = drawn.find_last_where(interval => interval.is_hard(hard_from)) else 0
   var skipped = List.filled(drawn.size, false), distinct = List<Text>()
-  for name in names {
+  for index, name in names {
+    invariant skipped.size == drawn.size and every at in 0..drawn.size {
+      skipped[at] == is_named(drawn[at], names[..index])
+        and if skipped[at] { may_go(drawn, hard_from, at) }
+    }
+
     key = unicode.name_key(name)
     if key.is_empty() { fail CannotSkip { names: [name], reason: :empty } }
 
     first = keys.find(key) else fail CannotSkip { names: [name], reason: :unknown }
     if not skipped[first] { distinct.push(name) }
     for at, interval in drawn {
+      invariant skipped.size == drawn.size and every other in 0..drawn.size {
+        skipped[other]
+            == (is_named(drawn[other], names[..index]) or (other < at and keys[other] == key))
+          and if skipped[other] { may_go(drawn, hard_from, other) }
+      }
+
       if keys[at] != key { continue }
       if must_stay(interval, hard_from, work_start < at < work_end) is some(reason) {
         fail CannotSkip { names: [name], reason }
