@@ -3,7 +3,7 @@ import ./remains { all_seconds, is_cut_from, locked_ones, shorten, shortened }
 import ./repeats { Step, in_ladders, unfolded }
 import ./rungs { RungCut, is_cut_by_rungs, loses_no_rung }
 import ./safety { is_safe }
-import ./skipping { leave_out }
+import ./skipping { CannotSkip, after_skipping, can_skip, is_named, leave_out }
 import ./thinning { Site, Thinned, is_safe_cut }
 import ./trimming { fully_trimmed, is_trimmed_from }
 import ./units { Effort, Length, clock }
@@ -33,12 +33,20 @@ pub fn fit(
       and total_seconds(result.intervals) <= slot
   }
 
+  // A bad name is refused whatever the slot, and a good one never is.
+  spec are_names_good = can_skip(drawn, session.hard_from, names_to_skip)
+  claim (fails CannotSkip) == not are_names_good
+
   // Nothing goes but whole rounds of the written repeats, the biggest rungs of the written ladders,
-  // and time from stretches marked easy. Ladders are only set aside if they don't meet the slot.
+  // the named stretches, and time from those marked easy. Ladders are only set aside if they don't
+  // meet the slot.
+  spec skips = drawn.map(interval => is_named(interval, names_to_skip))
   spec plain = repeats.fold(drawn, session.hard_from)
-  spec skips = skipping.choose(drawn, session.hard_from, names_to_skip)
   spec written = if with_ladders { repeats.find_ladders(plain, session.hard_from) } else { plain }
-  claim if succeeds { is_trimmed_from(drawn, result.untrimmed.kept, result.kept) }
+  claim if succeeds {
+    is_trimmed_from(drawn, after_skipping(skips, result.untrimmed.kept), result.kept)
+  }
+
   claim if succeeds {
     is_cut_by_rungs(written, result.untrimmed)
       or (plan(drawn, written, session.hard_from, skips, slot).shortest > slot
@@ -49,23 +57,35 @@ pub fn fit(
   claim if succeeds and not with_ladders { loses_no_rung(result.untrimmed) }
 
   // A slot that's met without ladders is met with them.
-  spec is_met_without_ladders = plan(drawn, plain, session.hard_from, skips, slot).shortest <= slot
+  spec is_met_without_ladders =
+    are_names_good and plan(drawn, plain, session.hard_from, skips, slot).shortest <= slot
   claim if with_ladders {
     succeeds or not is_met_without_ladders
   } else {
     succeeds == is_met_without_ladders
   }
 
-  // It's never refused if trimming is enough, and then no round or rung goes. Trimming stops at the
-  // slot.
+  // It's never refused if skipping and trimming are enough, and then no round or rung goes.
+  // Trimming stops at the slot.
   spec whole = all_seconds(drawn)
-  claim if fully_trimmed(drawn, whole, session.hard_from) <= slot {
+  claim if are_names_good
+      and fully_trimmed(drawn, after_skipping(skips, whole), session.hard_from) <= slot {
     succeeds and result.untrimmed.kept == whole
   }
 
-  claim if succeeds { result.kept.sum() == min(result.untrimmed.kept.sum(), slot) }
+  claim if succeeds {
+    result.kept.sum() == min(after_skipping(skips, result.untrimmed.kept).sum(), slot)
+  }
 
-  claim if whole.sum() <= slot { succeeds and result.intervals == drawn }
+  claim if names_to_skip.is_empty() and whole.sum() <= slot {
+    succeeds and result.intervals == drawn
+  }
+
+  // If what's left after skipping fits, nothing else goes or changes.
+  spec left = drawn.filter(interval => not is_named(interval, names_to_skip))
+  claim if are_names_good and left.sum(interval => Int(interval.seconds)) <= slot {
+    succeeds and result.intervals == left
+  }
 
   // A refusal offers a longer time, which a safe version really takes.
   claim if fails DoesNotFit { shortest: offer } {
@@ -73,7 +93,7 @@ pub fn fit(
       (is_safe_cut(drawn, written, session.hard_from, cut)
           or is_safe_cut(drawn, plain, session.hard_from, cut))
         and (with_ladders or loses_no_rung(cut))
-        and fully_trimmed(drawn, cut.kept, session.hard_from) == offer
+        and fully_trimmed(drawn, after_skipping(skips, cut.kept), session.hard_from) == offer
     }
   }
 
@@ -81,6 +101,10 @@ pub fn fit(
   claim if succeeds { locked_ones(result.intervals) == locked_ones(drawn) }
   claim if succeeds {
     every interval in result.intervals { is_cut_from(drawn, interval) }
+  }
+
+  claim if succeeds {
+    every interval in result.intervals { not is_named(interval, names_to_skip) }
   }
 
   claim if succeeds {
@@ -100,10 +124,14 @@ pub fn fit(
     plan(intervals, folded, hard_from, skipped, slot)
   }
 
+  proof skipping.what_is_left(drawn, names_to_skip)
+  prove fully_trimmed(drawn, after_skipping(skips, whole), hard_from)
+    <= after_skipping(skips, whole).sum()
   if shortest > slot { fail DoesNotFit { shortest } }
 
-  kept =
-    trimming.trim(intervals, leave_out(skipped, thinned.cut.kept), hard_from, slot, session.scale)
+  unskipped = leave_out(skipped, thinned.cut.kept)
+  proof skipping.stays_safe(drawn, skipped, thinned.cut.kept, thinned.cut.lost_rungs, hard_from)
+  kept = trimming.trim(intervals, unskipped, hard_from, slot, session.scale)
   proof rungs.no_ladder_no_loss(steps, thinned.cut)
   prove every work in drawn {
     if work.is_hard(hard_from) and not in_ladders(steps).has(work) {
@@ -115,7 +143,8 @@ pub fn fit(
   }
 
   proof remains.all_left(drawn)
-  prove if whole.sum() <= slot { fully_trimmed(drawn, whole, hard_from) <= slot }
+  proof skipping.what_is_left(drawn, names_to_skip)
+  proof skipping.none_is_named(drawn, kept, names_to_skip)
   changes = describe_changes(intervals, sites, thinned, skipped, kept)
   Fitted { intervals: shorten(intervals, kept), kept, untrimmed: thinned.cut, changes }
 }

@@ -1,5 +1,9 @@
 // Finds the stretches that a coach has asked to leave out, by their names.
+part proofs/skipping
+
 import unicode
+import ./remains { all_seconds, shortened }
+import ./safety { are_hard_neighbors, is_safe }
 import ./units { Effort }
 import ./workout { Interval }
 
@@ -92,8 +96,15 @@ fn must_stay(interval: Interval, hard_from: Effort, is_in_work: Bool) -> Reason?
 }
 
 // `kept` has the seconds that remain of each drawn interval, as in the safety module.
+pub spec fn after_skipping(skipped: [Bool], kept: [Int]) -> [Int] {
+  claim result.size == kept.size
+
+  range_list(0, kept.size).map(at => if skipped.get(at) == true { 0 } else { kept[at] })
+}
+
 pub fn leave_out(skipped: [Bool], kept: [Int]) -> List<Int> {
   require skipped.size == kept.size
+  claim result == after_skipping(skipped, kept)
 
   List.filled_by(kept.size, at => if skipped[at] { 0 } else { kept[at] })
 }

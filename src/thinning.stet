@@ -5,7 +5,7 @@ import ./repeats { Rounds, Step, unfolded }
 import ./rounds { Choice }
 import ./rungs { RungCut, is_cut_by_rungs }
 import ./safety { is_safe }
-import ./skipping { leave_out }
+import ./skipping { after_skipping, leave_out }
 import ./trimming
 import ./units { Effort }
 import ./workout { Interval }
@@ -104,7 +104,7 @@ pub fn thin(
   claim is_safe_cut(drawn, steps, hard_from, result.cut)
   spec whole = remains.all_seconds(drawn)
   spec is_trimming_enough =
-    trimming.fully_trimmed(drawn, leave_out(skipped, whole), hard_from) <= slot
+    trimming.fully_trimmed(drawn, after_skipping(skipped, whole), hard_from) <= slot
   claim if is_trimming_enough { result.cut.kept == whole }
 
   var plan = Thinned {
