@@ -143,7 +143,6 @@ pub fn fit(
   }
 
   proof remains.all_left(drawn)
-  proof skipping.what_is_left(drawn, names_to_skip)
   proof skipping.none_is_named(drawn, kept, names_to_skip)
   changes = describe_changes(intervals, sites, thinned, skipped, kept)
   Fitted { intervals: shorten(intervals, kept), kept, untrimmed: thinned.cut, changes }

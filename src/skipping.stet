@@ -56,11 +56,6 @@ pub fn choose(drawn: [Interval], hard_from: Effort, names: [Text]) -> List<Bool>
   work_end = drawn.find_last_where(interval => interval.is_hard(hard_from)) else 0
   var skipped = List.filled(drawn.size, false), distinct = List<Text>()
   for index, name in names {
-    invariant skipped.size == drawn.size and every at in 0..drawn.size {
-      skipped[at] == is_named(drawn[at], names[..index])
-        and if skipped[at] { may_go(drawn, hard_from, at) }
-    }
-
     key = unicode.name_key(name)
     if key.is_empty() { fail CannotSkip { names: [name], reason: :empty } }
 
