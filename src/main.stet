@@ -106,13 +106,14 @@ fn fit(file: cli.FileOrDash, slot_text: Str, options: FitOptions) -> Text {
 
   session = load(file, reading.read_workout)
   fitted = fitting.fit(session, slot, options.ladders, options.skip) catch e {
-    fail match e {
+    match e {
       CannotSkip { names, reason } => {
-        bad_input("can't skip '{names.join("' and '")}': {reason.explanation}")
+        fail bad_input("can't skip '{names.join("' and '")}': {reason.explanation}")
       }
-      DoesNotFit { shortest } => Failure {
-        problem: :too_long,
-        message: "this can't fit in {clock(slot)}: the shortest safe version found is {clock(shortest)}",
+      DoesNotFit { shortest } => {
+        message =
+          "this can't fit in {clock(slot)}: the shortest safe version found is {clock(shortest)}"
+        fail Failure { problem: :too_long, message }
       }
     }
   }
