@@ -62,3 +62,25 @@ END
 "$PROGRAM" fit pyramids.sky 6h --ladders > short.sky
 "$PROGRAM" steps short.sky --ladders > out
 diff expected out
+
+# 500 drills with a walk after each, and then 500 sprints, are 2,000 intervals again.
+awk 'BEGIN {
+  for (rep = 0; rep < 500; rep++) { top = top "  "; middle = middle "# "; letters = letters "d " }
+  for (rep = 0; rep < 500; rep++) { top = top "# "; middle = middle "# "; bottom = bottom "####" }
+  print "150% |" top; print " 60% |" middle; print " 40% |" bottom
+  print "     +---------+"; print "     0         5:00"; print "      " letters
+  print "d = \"drills\""
+}' > drills.sky
+
+cat > expected <<'END'
+Workout, 6:00:00
+  240 reps of:
+    0:30 at 40%
+  240 reps of:
+    0:30 at 150%
+    0:30 at 40%
+END
+"$PROGRAM" fit drills.sky 6h --skip drills > short.sky
+[ "$(grep -c '0:30 drills skipped$' short.sky)" -eq 500 ]
+"$PROGRAM" steps short.sky > out
+diff expected out
