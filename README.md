@@ -117,6 +117,41 @@ The exit code is 1 if the session can't be fitted, 2 for a mistake in the input,
 lost. Folding 1,000 intervals takes a fraction of a second. At worst, 7,000 take about a minute and
 over 1 GB.
 
+## Skip a stretch
+
+`--skip NAME` leaves out every stretch with that name, even if the session already fits. They
+needn't be marked easy, and a `min` doesn't hold them back. Trimming, rounds and rungs then only
+make up what's still over.
+
+```
+$ skyline fit examples/sprints.sky 28m --skip "ride home"
+// Shortened from 36:00 to 28:00, to fit in 28:00. In the original:
+//   at 5:00, 3:00 spin trimmed to 1:00
+//   at 27:00, 6:00 ride home skipped
+title: Tuesday sprints
+
+150% |            #  #  #  #      #  #  #  #      #  #  #  #
+130% |            #  #  #  #      #  #  #  #      #  #  #  #
+110% |            #  #  #  #      #  #  #  #      #  #  #  #
+ 90% |            #  #  #  #      #  #  #  #      #  #  #  #
+ 70% |   ///####  #  #  #  #      #  #  #  #      #  #  #  #
+ 55% |///##########  #  #  #      #  #  #  #      #  #  #  #\\\
+ 40% |#########################################################\\\
+ 25% |############################################################
+     +---------+---------+---------+---------+---------+---------+
+     0         5:00      10:00     15:00     20:00     25:00     30:00
+      wwwwwwwwwwees  s  s  s      s  s  s  s      s  s  s  scccccc
+
+w = "warm-up" locked
+e = "spin" easy min 1:00
+s = "sprint" 0:20
+c = "cool-down" locked
+```
+
+Give it once for each name. The whole name has to match, in any letter case. A name is a mistake in
+the input if it's empty, if no interval has it, or if one that has it is hard, locked or between two
+hard intervals. So are names that would leave no session at all.
+
 ## Ladders and pyramids
 
 With `--ladders`, `steps` writes out ladders and `fit` shortens them. `--flat` ignores it. This is
@@ -193,8 +228,11 @@ baselines that were read.
 - A shortened session fits its slot. It's made of the original intervals, in order, with none longer
   and no effort changed.
 - Nothing goes but whole rounds of a repeat, with what's between them, time from stretches that are
-  marked easy, down to their `min`, and with `--ladders`, rungs and the recoveries beside them.
-  Every repeat keeps a round, and all of its sets keep the same number of reps.
+  marked easy, down to their `min`, the stretches named by `--skip`, and with `--ladders`, rungs and
+  the recoveries beside them. Every repeat keeps a round, less what's skipped from it, and all of
+  its sets keep the same number of reps.
+- No stretch with a skipped name remains. If what's left after skipping fits the slot, that's
+  exactly the result. Names are refused in just the cases that are listed above, whatever the slot.
 - A ladder keeps a rung, and loses the same rungs in every set. Those that remain are whole, none is
   bigger than one that went, and of two equals the later goes first.
 - A slot that's met without `--ladders` is met with it. If the search with ladders doesn't meet a
@@ -206,11 +244,12 @@ baselines that were read.
   such intervals, or where rungs went, is made of whole intervals. Either way, it's at least as long
   and as easy as the ones drawn next to each of them. (Each removal of rounds or rungs is tried
   against a check that's proved to match this rule.)
-- A session that already fits keeps every second. If trimming the easy stretches outside the hard
-  work is enough, the slot is never refused and no round or rung goes. Trimming never takes a
-  session below its slot. A refusal names a longer time, which some safe version takes.
+- Without `--skip`, a session that already fits keeps every second. If skipping, and trimming the
+  easy stretches outside the hard work, are enough, the slot is never refused and no round or rung
+  goes. Trimming never takes a session below its slot. A refusal names a longer time, which some
+  safe version takes once its stretches are skipped.
 - The `fit` command shortens the session that it read, with that drawing's own hard level, to the
-  slot that was asked for.
+  slot that was asked for, and skips the names that were given.
 - The number for a target is the nearest to that share of the baseline, or the client's max if it
   would pass that. More effort never gives an easier one, given that the baseline was rightly read
   as a pace or not.
@@ -232,6 +271,9 @@ baselines that were read.
   which with a plain number.
 - That `steps` folds the session that it read.
 - Which intervals make up a ladder, and which of the recoveries beside a lost rung stay.
+- That names match in any letter case, and the message and exit code for one that can't be skipped.
+- That removing rounds after skipping always leaves some session, and that a slot that's met without
+  `--skip` is met with it. Where the search falls short, as below, that second one could fail.
 - That each client's copy has their own targets, flat or folded, and how the numbers are written.
 - That the printed instructions say what was folded, and that the folding is the shortest.
 - That the comments above a new skyline say what changed, and that it keeps the coach's title,
