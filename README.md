@@ -221,35 +221,41 @@ is a repeat that can lose a round.
 ## What's proved
 
 The proofs cover runs that end without a crash. All but the last two start from the intervals and
-baselines that were read.
+baselines that were read. Reading them, and printing instructions and refusals, are only tested.
 
 - Unfolding the ladders and repeats gives exactly the intervals that were read, to the second.
-  Nothing hard is put between rounds. This stops before the instructions are written as text.
+  Nothing hard is put between rounds.
 - A shortened session fits its slot. It's made of the original intervals, in order, with none longer
   and no effort changed.
-- Nothing goes but whole rounds of a repeat, with what's between them, time from stretches that are
-  marked easy, down to their `min`, the stretches named by `--skip`, and with `--ladders`, rungs and
-  the recoveries beside them. Every repeat keeps a round, less what's skipped from it, and all of
-  its sets keep the same number of reps.
+- Shortening removes only these:
+  - whole rounds of a repeat, with what's between them
+  - time from stretches that are marked easy, down to their `min`
+  - the stretches named by `--skip`
+  - with `--ladders`, rungs and the recoveries beside them.
+- Every repeat keeps a round, less what's skipped from it. All of its sets keep the same number of
+  reps.
 - No stretch with a skipped name remains. If what's left after skipping fits the slot, that's
   exactly the result. Names are refused in just the cases that are listed above, whatever the slot.
 - A ladder keeps a rung, and loses the same rungs in every set. Those that remain are whole, none is
   bigger than one that went, and of two equals the later goes first.
-- A slot that's met without `--ladders` is met with it. If the search with ladders doesn't meet a
-  slot, the result may be one without them, where the point above doesn't apply and only rounds go.
+- A slot that's met without `--ladders` is met with it. To meet it, `fit` may have to ignore the
+  ladders and remove only rounds. The point above then doesn't apply.
 - Every locked interval stays whole. At least one of each kind of hard interval remains, unless it's
   in a ladder and `--ladders` is given.
 - If two hard intervals remain and none was drawn between them, everything between them stays whole.
-  If those between them have gone, what's left is a whole recovery that was drawn there between two
-  such intervals, or where rungs went, is made of whole intervals. Either way, it's at least as long
-  and as easy as the ones drawn next to each of them. (Each removal of rounds or rungs is tried
-  against a check that's proved to match this rule.)
-- Without `--skip`, a session that already fits keeps every second. If skipping, and trimming the
-  easy stretches outside the hard work, are enough, the slot is never refused and no round or rung
-  goes. Trimming never takes a session below its slot. A refusal names a longer time, which some
-  safe version takes once its stretches are skipped.
-- The `fit` command shortens the session that it read, with that drawing's own hard level, to the
-  slot that was asked for, and skips the names that were given.
+- If the hard intervals between two others have gone, the recovery that's left is at least as long
+  as the one drawn after the first, and the one drawn before the second. It's a whole recovery that
+  was drawn there between two such intervals or, where rungs went, is made of whole intervals.
+- That recovery is also as easy as those two, but only if each ramp is counted at its harder end.
+  So a level 70% can take the place of a ramp from 70% down to 20%. That's a bug, which REVIEWS.md
+  describes.
+- Without `--skip`, a session that already fits keeps every second.
+- If it's enough to skip, and to trim the easy stretches before and after the hard work, the slot is
+  never refused and no round or rung goes. Trimming never takes a session below its slot.
+- When a slot is refused, the longer time that's offered is the length of some safe version, with
+  the named stretches skipped.
+- When `fit` prints a skyline, it was made from the session that was read, with that drawing's own
+  hard level, the slot that was asked for and the names that were given.
 - The number for a target is the nearest to that share of the baseline, or the client's max if it
   would pass that. More effort never gives an easier one, given that the baseline was rightly read
   as a pace or not.
@@ -271,9 +277,12 @@ baselines that were read.
   which with a plain number.
 - That `steps` folds the session that it read.
 - Which intervals make up a ladder, and which of the recoveries beside a lost rung stay.
-- That names match in any letter case, and the message and exit code for one that can't be skipped.
+- That names match in any letter case.
+- That `fit` passes on a refused slot or name with the right message and exit code, and refuses
+  nothing else that it can read.
 - That removing rounds after skipping always leaves some session, and that a slot that's met without
-  `--skip` is met with it. Where the search falls short, as below, that second one could fail.
+  `--skip` is met with it. The second can fail in a session with nothing hard in it, or where the
+  search falls short, as below.
 - That each client's copy has their own targets, flat or folded, and how the numbers are written.
 - That the printed instructions say what was folded, and that the folding is the shortest.
 - That the comments above a new skyline say what changed, and that it keeps the coach's title,
