@@ -2,13 +2,7 @@
 
 ## Open questions about the spec
 
-- **May `--skip` leave out a stretch that's locked, or that's between two hard intervals?** The
-  ticket's examples of names that can't be skipped have neither, but rules 3 and 4 say that both
-  stay whole. Here those rules win: the name is a mistake in the input, whatever the slot, even if
-  other stretches with that name could go.
-- **Does skipping make new repeats,** as when two equal jogs meet once the drills between them are
-  gone? Here it doesn't. Rounds and rungs go only from the repeats and ladders of the original, so
-  `fit` can refuse a slot that it would meet if the skyline were redrawn without the drills.
+None.
 
 ## Rules that must always hold
 
@@ -81,6 +75,11 @@
   `fit` then gives just what it gives without `--ladders`. The locked intervals stay whole.
 - A name for `--skip` is matched as a client's is, so spaces at its ends don't count, and one that's
   only spaces is empty. Of several bad names, the first is reported.
+- A name for `--skip` is a mistake in the input if a stretch that has it is locked or is between two
+  hard intervals, whatever the slot, even if other stretches with that name could go.
+- Skipping makes no new repeats, as when two equal jogs meet once the drills between them are gone.
+  Rounds and rungs go only from the repeats and ladders of the original, so `fit` can refuse a slot
+  that it would meet if the skyline were redrawn without the drills.
 - Each skipped interval gets its own comment, even if its round goes too, or one letter covers
   several.
 - What's between skipped rounds stays if there's room, and can otherwise go along with them, unless
