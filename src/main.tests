@@ -946,3 +946,43 @@ test "names that would leave no session are a mistake" with scenarios {
       == refused(2, "can't skip 'drills' and 'jog home': that would leave no session at all")
   })
 }
+
+test "a level recovery doesn't take the place of a ramp that goes lower" with scenarios {
+  skyline = `
+    110% |#  ###  ##  #
+     70% |######\ ##\ #
+     45% |#######\###\#
+     20% |#############
+         +---------+
+         0         10:00
+    `
+  expected = printed(`
+    // Shortened from 13:00 to 10:00, to fit in 10:00. In the original:
+    //   at 3:00, 3 rungs cut to 2
+    title: Workout
+
+    110% |#    ##  #
+     70% |###\ ##\ #
+     45% |####\###\#
+     20% |##########
+         +---------+
+         0         10:00
+    `)
+  with_tool(() => {
+    expect run_command("fit - 10m --ladders", input: skyline) == expected
+  })
+}
+
+test "a rep stays if the only ramped recovery would go with it" with scenarios {
+  skyline = `
+    150% |#          #
+    110% |#  ##  ##  #
+     70% |#####\ #####
+     45% |######\#####
+     20% |############
+         +---------+
+         0         10:00
+    `
+  expected = refused(1, "this can't fit in 8:00: the shortest safe version found is 12:00")
+  with_tool(() => { expect run_command("fit - 8m", input: skyline) == expected })
+}
