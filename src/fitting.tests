@@ -1,6 +1,6 @@
 import ./drawing
 import ./reading
-import ./samples { Level, Pairs, Parts, Percent, Pieces, recoveries }
+import ./samples { Level, Pairs, Parts, Percent, Pieces, Rest, Rests, recoveries }
 import ./skipping { CannotSkip }
 
 fn fitted(letters: Str, slot: Length, with_ladders: Bool = false) -> Text {
@@ -80,8 +80,17 @@ test "a ladder's changes are listed after those of its sets" {
     == ["at 5:00, 3 sets cut to 2", "at 5:00, 3 rungs cut to 2 each time"]
 }
 
-fn time_at_or_below(intervals: [Interval], ceiling: Int) -> Int {
-  total_seconds(intervals.filter(it => it.from <= ceiling and it.to <= ceiling))
+// Each recovery that's left is as long and as easy as those drawn beside its two hard intervals.
+fn expect_recoveries(drawn: [Interval], short: Fitted, hard_from: Effort) {
+  hard = List.filled_by(drawn.size, at => at).filter(at => drawn[at].peak() >= hard_from)
+  remaining = hard.filter(at => short.kept[at] > 0)
+  expect short.intervals.filter(it => it.peak() >= hard_from) == remaining.map(at => drawn[at])
+  for index, left in recoveries(short.intervals, hard_from) {
+    (first, second) = (hard.find(remaining[index]), hard.find(remaining[index + 1]))
+    for at in [first else panic("it's hard"), (second else panic("it's hard")) - 1] {
+      expect samples.is_as_easy(left[1..left.size - 1], drawn[hard[at] + 1..hard[at + 1]])
+    }
+  }
 }
 
 // This uses nothing from the safety module or the rungs module.
@@ -104,19 +113,28 @@ test "a skyline with ladders fits, and does no harm" (
     reading.read_workout(drawing.draw(Workout { ..session, intervals: short.intervals })).intervals
   expect found == short.intervals and total_seconds(found) <= slot
   expect found.filter(it => it.role is :locked) == drawn.filter(it => it.role is :locked)
+  expect_recoveries(drawn, short, hard_from)
+}
 
-  hard = List.filled_by(drawn.size, at => at).filter(at => drawn[at].peak() >= hard_from)
-  remaining = hard.filter(at => short.kept[at] > 0)
-  expect found.filter(it => it.peak() >= hard_from) == remaining.map(at => drawn[at])
-  for index, left in recoveries(found, hard_from) {
-    (first, second) = (hard.find(remaining[index]), hard.find(remaining[index + 1]))
-    for at in [first else panic("it's hard"), (second else panic("it's hard")) - 1] {
-      needed = drawn[hard[at] + 1..hard[at + 1]]
-      for ceiling in 0..hard_from by 10 {
-        expect time_at_or_below(left, ceiling) >= time_at_or_below(needed, ceiling)
-      }
-    }
+test "what's left between hard intervals is as easy as what was drawn, whatever the ramps" (
+  before: Rests,
+  between: Rest,
+  after: Rests,
+  percent: Percent,
+) {
+  var drawn = samples.intervals("T") + before.map(rest => rest.interval())
+  for at, work in samples.intervals(each("SS", "SSS", "123", "321", "2331")) {
+    if at > 0 { drawn.push(between.interval()) }
+    drawn.push(work)
   }
+
+  drawn += after.map(rest => rest.interval()) + samples.intervals("U")
+  session = Workout { ..samples.session(""), intervals: drawn }
+  short = fit(session, total_seconds(drawn) * percent / 100, true) catch DoesNotFit { shortest } {
+    fit(session, shortest, true)
+  }
+
+  expect_recoveries(drawn, short, 80)
 }
 
 test "a pyramid with a lock only loses half of its top if the slot would otherwise be refused" {

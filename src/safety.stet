@@ -1,6 +1,7 @@
 // What shortening may do. A shortened session is given as `kept`, which has the seconds that remain
 // of each drawn interval. So there's no way to say that one is added, moved or made harder.
 // `lost_rungs` marks the drawn intervals that went because a ladder was shortened.
+import ./ease { is_as_easy }
 import ./remains { is_allowed, shorten, shortened }
 import ./units { Effort }
 import ./workout { Interval }
@@ -94,21 +95,15 @@ spec fn has_no_hard(intervals: [Interval], hard_from: Effort) -> Bool {
   every interval in intervals { not interval.is_hard(hard_from) }
 }
 
-// What remains is at least as long as `recovery`, and has at least as much time at or below each of
-// its efforts. So a longer stretch at 70% doesn't make up for a rest at 40%.
+// What remains is at least as long as `recovery`, and as easy.
 spec fn makes_up_for(gap: [Interval], kept: [Int], recovery: [Interval]) -> Bool {
-  kept.sum() >= recovery.sum(interval => Int(interval.seconds)) and every level in recovery {
-    kept_within(gap, kept, level.peak()) >= drawn_within(recovery, level.peak())
-  }
+  kept.sum() >= recovery.sum(interval => Int(interval.seconds))
+    and is_as_easy(shortened(gap, kept), recovery)
 }
 
 spec fn kept_within(gap: [Interval], kept: [Int], ceiling: Effort) -> Int {
   positions = range_list(0, min(gap.size, kept.size))
   positions.sum(at => if gap[at].peak() <= ceiling { kept[at] } else { 0 })
-}
-
-spec fn drawn_within(intervals: [Interval], ceiling: Effort) -> Int {
-  intervals.sum(interval => if interval.peak() <= ceiling { Int(interval.seconds) } else { 0 })
 }
 
 pub fn check(drawn: [Interval], kept: [Int], lost_rungs: [Bool], hard_from: Effort) -> Bool {
@@ -217,7 +212,7 @@ fn finds_recovery(
 }
 
 fn covers(gap: [Interval], kept: [Int], recovery: [Interval]) -> Bool {
-  require kept.size == gap.size
+  proved require kept.size == gap.size and every at in 0..gap.size { is_allowed(gap[at], kept[at]) }
   claim result == makes_up_for(gap, kept, recovery)
 
   kept.sum() >= workout.total_seconds(recovery) and recovery.all(level => {

@@ -168,3 +168,40 @@ pub fn spell_pairs(pairs: Pairs) -> Text {
 
   spelled.join("")
 }
+
+// These are close enough in time and effort that one often nearly makes up for another.
+pub type Tens = Int where 2 <= it <= 7
+pub type Minutes = Int where 1 <= it <= 3
+pub data Rest { minutes: Minutes, from: Tens, to: Tens? }
+pub type Rests = List<Rest> where it.size <= 3
+
+pub fn Rest.interval(self) -> Interval {
+  Interval { seconds: @minutes * 60, from: @from * 10, to: (@to else @from) * 10 }
+}
+
+// Every ramp in these samples rises by a number of percents that divides this.
+const ticks_per_second = 600
+
+// A slow model of "as easy": at least as much time at or below each effort, in tenths of a percent.
+pub fn is_as_easy(left: [Interval], drawn: [Interval]) -> Bool {
+  ends = (left + drawn).map(interval => Int(interval.peak()))
+  for tenths in 0..=(ends.max() else 0) * 10 {
+    if time_at_or_below(left, tenths) < time_at_or_below(drawn, tenths) { return false }
+  }
+
+  true
+}
+
+fn time_at_or_below(intervals: [Interval], tenths: Int) -> Int {
+  intervals.sum(it => {
+    (low, high) = (min(it.from, it.to) * 10, max(it.from, it.to) * 10)
+    ticks = it.seconds * ticks_per_second * 10
+    if tenths >= high {
+      ticks
+    } else if tenths <= low {
+      0
+    } else {
+      ticks * (tenths - low) / (high - low)
+    }
+  })
+}
