@@ -19,6 +19,8 @@ None.
      breaking that stays.
    - Only where rungs go, it needn't be a single one that was drawn between two such intervals, so
      it can be longer than any that was drawn. It's still as long and as easy as both of those.
+   - "As easy" means at least as much time at or below every effort, with a ramp's time spread
+     evenly between its ends. So the same ramp, as long or longer, always counts.
    - A stretch between two hard intervals isn't trimmed or skipped, even if it's marked easy.
 4. A locked warm-up or cool-down always stays whole.
 5. A shortened session fits its slot, with stretches skipped or not, or I'm told that it can't.

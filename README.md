@@ -246,9 +246,8 @@ baselines that were read. Reading them, and printing instructions and refusals, 
 - If the hard intervals between two others have gone, the recovery that's left is at least as long
   as the one drawn after the first, and the one drawn before the second. It's a whole recovery that
   was drawn there between two such intervals or, where rungs went, is made of whole intervals.
-- That recovery is also as easy as those two, but only if each ramp is counted at its harder end.
-  So a level 70% can take the place of a ramp from 70% down to 20%. That's a bug, which REVIEWS.md
-  describes.
+- That recovery is also as easy as those two: it has at least as much time at or below every effort,
+  with a ramp's time spread evenly between its ends.
 - Without `--skip`, a session that already fits keeps every second.
 - If it's enough to skip, and to trim the easy stretches before and after the hard work, the slot is
   never refused and no round or rung goes. Trimming never takes a session below its slot.

@@ -1,28 +1,32 @@
 // What it is for one recovery to be as easy as another.
+part proofs/ease
+
+import big { Integer }
+import ./units { Effort }
 import ./workout { Interval }
 
-// `left` has at least as much time as `drawn` at or below every effort, even one between two whole
-// percents. So a longer stretch at 70% doesn't make up for a rest at 40%, or for a ramp down to it.
+// An effort of `parts / steps` percent, which may be between two whole percents.
+spec data Ceiling { parts: Int, steps: Int }
+
+// `left` has at least as much time as `drawn` at or below every effort. So a longer stretch at 70%
+// doesn't make up for a rest at 40%, or for a ramp down to it.
 pub spec fn is_as_easy(left: [Interval], drawn: [Interval]) -> Bool {
-  every ceiling: Int {
-    every steps: Int {
-      if steps >= 1 { lead(left, drawn, ceiling, steps) >= 0 }
-    }
+  every ceiling: Ceiling {
+    if ceiling.steps >= 1 { lead(left, drawn, ceiling) >= 0 }
   }
 }
 
-// How much more time `left` has at or below `ceiling / steps` percent, over a common denominator.
-spec fn lead(left: [Interval], drawn: [Interval], ceiling: Int, steps: Int) -> Int {
-  time_within(left, ceiling, steps) * denominator(drawn)
-    - time_within(drawn, ceiling, steps) * denominator(left)
+// How much more time `left` has at or below the ceiling, over a common denominator.
+spec fn lead(left: [Interval], drawn: [Interval], ceiling: Ceiling) -> Int {
+  time_within(left, ceiling) * denominator(drawn) - time_within(drawn, ceiling) * denominator(left)
 }
 
-// The seconds at or below `ceiling / steps` percent, times `steps * denominator(intervals)`.
-spec fn time_within(intervals: [Interval], ceiling: Int, steps: Int) -> Int {
+// The seconds at or below the ceiling, times `steps * denominator(intervals)`.
+spec fn time_within(intervals: [Interval], ceiling: Ceiling) -> Int {
   last = intervals.last() else return 0
   before = intervals[..intervals.size - 1]
-  time_within(before, ceiling, steps) * spread(last)
-    + last.seconds * part_within(last, ceiling, steps) * denominator(before)
+  time_within(before, ceiling) * spread(last)
+    + last.seconds * part_within(last, ceiling) * denominator(before)
 }
 
 spec fn denominator(intervals: [Interval]) -> Int {
@@ -30,11 +34,76 @@ spec fn denominator(intervals: [Interval]) -> Int {
   denominator(intervals[..intervals.size - 1]) * spread(last)
 }
 
-// How much of an interval is at or below `ceiling / steps` percent, out of `steps * spread`. A
+// How much of an interval is at or below the ceiling, out of `steps * spread`. A
 // ramp's time is spread evenly between its ends.
-spec fn part_within(interval: Interval, ceiling: Int, steps: Int) -> Int {
-  if ceiling >= max(interval.from, interval.to) * steps { return spread(interval) * steps }
-  max(ceiling - min(interval.from, interval.to) * steps, 0)
+spec fn part_within(interval: Interval, ceiling: Ceiling) -> Int {
+  Ceiling { parts, steps } = ceiling
+  if parts >= max(interval.from, interval.to) * steps { return spread(interval) * steps }
+  max(parts - min(interval.from, interval.to) * steps, 0)
 }
 
 spec fn spread(interval: Interval) -> Int { max((interval.to - interval.from).abs(), 1) }
+
+// Between two efforts at which intervals start or end, time builds up evenly. So it's enough to
+// compare at each of those, and just below it.
+pub fn is_no_harder(left: [Interval], drawn: [Interval]) -> Bool {
+  claim result == is_as_easy(left, drawn)
+
+  if left == drawn { return true }
+
+  var ends = ends_of(left) + ends_of(drawn)
+  ends.sort()
+  ends.dedup()
+  for at, end in ends {
+    invariant every done in ends[..at] { leads_at(left, drawn, done) }
+
+    if not (keeps_up(left, drawn, end, true) and keeps_up(left, drawn, end, false)) {
+      proof every_end_counts(left, drawn, end)
+      return false
+    }
+  }
+
+  prove is_as_easy(left, drawn) by { ends_are_enough(left, drawn, ends) }
+  true
+}
+
+fn ends_of(intervals: [Interval]) -> List<Effort> {
+  claim has_ends(result, intervals)
+
+  intervals.map(interval => interval.from) + intervals.map(interval => interval.to)
+}
+
+fn keeps_up(left: [Interval], drawn: [Interval], effort: Effort, is_inclusive: Bool) -> Bool {
+  claim result == (lead_up_to(left, drawn, effort, is_inclusive) >= 0)
+
+  has = measure(left, effort, is_inclusive)
+  needs = measure(drawn, effort, is_inclusive)
+  has.numerator.mul(needs.denominator).compare(needs.numerator.mul(has.denominator)) >= 0
+}
+
+// Seconds, exactly. Nothing can be rounded, or a ramp mightn't count as being as easy as itself.
+type Fraction { numerator: Integer, denominator: Integer }
+
+// Returns the time below `effort`. If `is_inclusive`, level intervals that are at it count too.
+fn measure(intervals: [Interval], effort: Effort, is_inclusive: Bool) -> Fraction {
+  claim result.numerator.value() == time_up_to(intervals, effort, is_inclusive)
+  claim result.denominator.value() == denominator(intervals)
+
+  var time = Fraction { numerator: Integer.from_int(0), denominator: Integer.from_int(1) }
+  for at, interval in intervals {
+    invariant time.numerator.value() == time_up_to(intervals[..at], effort, is_inclusive)
+    invariant time.denominator.value() == denominator(intervals[..at])
+
+    low = min(interval.from, interval.to)
+    rise = interval.peak() - low
+    if rise > 0 {
+      own = time.denominator.mul_int(interval.seconds * (effort - low).clamp(0, rise))
+      time.numerator = time.numerator.mul_int(rise).add(own)
+      time.denominator = time.denominator.mul_int(rise)
+    } else if low < effort or (is_inclusive and low == effort) {
+      time.numerator = time.numerator.add(time.denominator.mul_int(interval.seconds))
+    }
+  }
+
+  time
+}

@@ -2,11 +2,11 @@
 // safety module, `kept` has the seconds that remain of each drawn interval.
 part proofs/rungs
 
+import ./ease
 import ./ladders { Ladder }
 import ./remains { shortened }
 import ./repeats { Step, in_ladders, repeated, rests_between_rounds, unfolded }
 import ./rounds { Choice, Cut, is_cut_by_rounds }
-import ./safety
 import ./units { Effort }
 import ./workout { Interval }
 
@@ -150,8 +150,12 @@ fn is_needed(drawn: [Interval], kept: [Int], hard_from: Effort, recovery: Size) 
   while end < drawn.size and not is_work(drawn[end], kept[end], hard_from) { end += 1 }
   if start == 0 or end == drawn.size { return false }
 
-  as_easy = safety.kept_at_or_below(drawn[start..end], kept[start..end], drawn[recovery].peak())
-  as_easy - kept[recovery] < drawn[recovery].seconds
+  var others = List<Interval>()
+  for at in start..end {
+    if at != recovery and kept[at] > 0 { others.push(drawn[at]) }
+  }
+
+  not ease.is_no_harder(others, drawn[recovery..recovery + 1])
 }
 
 fn is_work(interval: Interval, kept: Int, hard_from: Effort) -> Bool {

@@ -101,11 +101,6 @@ spec fn makes_up_for(gap: [Interval], kept: [Int], recovery: [Interval]) -> Bool
     and is_as_easy(shortened(gap, kept), recovery)
 }
 
-spec fn kept_within(gap: [Interval], kept: [Int], ceiling: Effort) -> Int {
-  positions = range_list(0, min(gap.size, kept.size))
-  positions.sum(at => if gap[at].peak() <= ceiling { kept[at] } else { 0 })
-}
-
 pub fn check(drawn: [Interval], kept: [Int], lost_rungs: [Bool], hard_from: Effort) -> Bool {
   require kept.size == drawn.size, lost_rungs.size == drawn.size
   claim result == is_safe(drawn, kept, lost_rungs, hard_from)
@@ -215,25 +210,5 @@ fn covers(gap: [Interval], kept: [Int], recovery: [Interval]) -> Bool {
   proved require kept.size == gap.size and every at in 0..gap.size { is_allowed(gap[at], kept[at]) }
   claim result == makes_up_for(gap, kept, recovery)
 
-  kept.sum() >= workout.total_seconds(recovery) and recovery.all(level => {
-    needed = recovery.sum(interval => if interval.peak() <= level.peak() {
-      Int(interval.seconds)
-    } else {
-      0
-    })
-
-    kept_at_or_below(gap, kept, level.peak()) >= needed
-  })
-}
-
-pub fn kept_at_or_below(gap: [Interval], kept: [Int], ceiling: Effort) -> Int {
-  require kept.size == gap.size
-  claim result == kept_within(gap, kept, ceiling)
-
-  var total = 0
-  for at, interval in gap {
-    if interval.peak() <= ceiling { total += kept[at] }
-  }
-
-  total
+  kept.sum() >= workout.total_seconds(recovery) and ease.is_no_harder(shorten(gap, kept), recovery)
 }
