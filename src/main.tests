@@ -986,3 +986,19 @@ test "a rep stays if the only ramped recovery would go with it" with scenarios {
   expected = refused(1, "this can't fit in 8:00: the shortest safe version found is 12:00")
   with_tool(() => { expect run_command("fit - 8m", input: skyline) == expected })
 }
+
+test "double-width letters don't get a locked warm-up cut" with scenarios {
+  skyline = `
+    110% |                    ##  ##  ##
+     60% |##########          ##  ##  ##
+     40% |##############################
+         +---------+---------+---------+
+         0         10:00     20:00     30:00
+          热热热热热松松松松松
+
+    热 = "warm-up" locked
+    松 = "spin" easy
+    `
+  expected = refused(2, "-:8: 热 isn't one column wide, so use another letter")
+  with_tool(() => { expect run_command("fit - 25m", input: skyline) == expected })
+}
