@@ -3,7 +3,7 @@ import unicode
 import ./axes { Scale }
 import ./silhouette { Column }
 import ./units { Effort, Seconds, clock }
-import ./workout { Interval, Workout }
+import ./workout { Interval, Letter, Workout }
 
 // A drawing may be this wide, or as wide as the coach's own, before its scale is made coarser.
 const usual_width = 120
@@ -146,7 +146,7 @@ fn draw_time_axis(corner: Size, width: Size, scale: Scale) -> List<Text> {
 // Returns the line of letters and the legend, or nothing if no shape has a label.
 fn draw_labels(session: Workout, corner: Size, shapes: [Shape]) -> List<Text> {
   var letters = " ".repeat(corner + 1), legend = List<Text>()
-  var keys = Map<(Text, Bool), Char>(), taken = Set<Char>(), is_alternate = false
+  var keys = Map<(Text, Bool), Letter>(), taken = Set<Char>(), is_alternate = false
   for at, shape in shapes {
     label = shape.label else {
       letters += " ".repeat(shape.columns.size)
@@ -172,8 +172,8 @@ fn draw_labels(session: Workout, corner: Size, shapes: [Shape]) -> List<Text> {
 }
 
 // Returns the letter that the coach gave to this interval, or to the one that it was trimmed from.
-fn original_key(session: Workout, interval: Interval, taken: Set<Char>) -> Char? {
-  var similar: Char? = none
+fn original_key(session: Workout, interval: Interval, taken: Set<Char>) -> Letter? {
+  var similar: Letter? = none
   for key, original in session.letters {
     if taken.has(key) or original.name != interval.name or original.role != interval.role {
       continue
@@ -187,7 +187,7 @@ fn original_key(session: Workout, interval: Interval, taken: Set<Char>) -> Char?
 }
 
 // Prefers a letter of the label itself, such as w for a warm-up.
-fn new_key(session: Workout, label: Str, taken: Set<Char>) -> Char {
+fn new_key(session: Workout, label: Str, taken: Set<Char>) -> Letter {
   for key in "{label.lower_ascii()}abcdefghijklmnopqrstuvwxyz".chars {
     if key is 'a'..='z' and is_free(key, session, taken) { return key }
   }

@@ -131,6 +131,18 @@ test "more labels than the alphabet has read back" {
   expect_reads_back(Workout { ..samples.session(""), intervals })
 }
 
+test "letters line up with their blocks on screen, however many are needed" {
+  set_time_limit(120s)
+
+  // There are about 3,000 letters before the first wide one.
+  intervals = List.filled_by(3200, at => Interval { seconds: 30, from: 40, to: 40, name: "{at}" })
+  skyline = draw(Workout { ..samples.session(""), intervals, width: 3200 })
+  (bottom_row, letters) = (skyline.lines()[5], skyline.lines()[8])
+  expect letters.chars.all(letter => unicode.char_width(letter) == 1)
+  expect unicode.display_width(letters) == bottom_row.size
+  expect reading.read_workout(skyline).intervals == intervals
+}
+
 test "a very long interval is drawn at a coarser scale" {
   intervals: List<Interval> = [Interval { seconds: units.max_seconds, from: 0, to: 1_000_000 }]
   session = Workout { ..samples.session(""), intervals, scale: each(1, 7, units.max_seconds) }

@@ -7,10 +7,10 @@
 import unicode
 import ./source { Line }
 import ./units { Effort, Length, Seconds, clock }
-import ./workout { Interval, Role }
+import ./workout { Interval, Letter, Role }
 
 pub type Label {
-  pub readonly key: Char,
+  pub readonly key: Letter,
   line: Line,
   name: Text = "",
   role: Role = :ordinary,
@@ -79,7 +79,7 @@ fn read_legend(lines: [Line]) -> Map<Char, Label> {
 }
 
 // A name has to be in quotes, so that a misspelled `locked` can't pass for one.
-fn read_label(key: Char, line: Line, meaning: Str) -> Label {
+fn read_label(key: Letter, line: Line, meaning: Str) -> Label {
   (name, rest) = match meaning.split('"').list() {
     [all] => ("", "{all}")
     [before, name, after] => ("{name}", "{before} {after}")

@@ -1,3 +1,4 @@
+import unicode
 import ./drawing
 import ./fitting { DoesNotFit }
 import ./workout { Role }
@@ -128,6 +129,19 @@ test "a label that can't be read is refused" {
   expect refusal("ccr", "ccx").starts_with(":6:18: say what x means")
   expect refusal(" wwww", "wwwww").contains("left of the skyline")
   expect refusal("hard: 95%", "hard: 95").starts_with(":1:")
+}
+
+test "a letter labels just the blocks that it's under on screen, or is refused" {
+  // These are narrow, wide, of no width, and not letters at all.
+  letter = each("wéж7ｱ热한ｗ７\u{1161}\u{301}🔥".char_list())
+  file = "70% |##\n50% |####\n    ++\n     1s\n     {letter}{letter}\n{letter} = locked"
+  if unicode.display_width("{letter}{letter}") == 2 {
+    expect read_workout(file).intervals.map(it => (Int(it.seconds), it.role))
+      == [(2, Role.locked), (2, Role.ordinary)]
+  } else {
+    expect verdict(file).starts_with(":6: {letter} isn't one column wide")
+    expect verdict(file.cut_last('\n').0).starts_with(":5:6: {letter} isn't one column wide")
+  }
 }
 
 type Width = Int where 1 <= it <= 12

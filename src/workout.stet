@@ -1,9 +1,13 @@
 // A workout as timed intervals.
+import unicode
 import ./axes { Scale }
 import ./units { Effort, Length, Seconds }
 
 pub const default_title = "Workout"
 pub const default_hard_from: Effort = 80
+
+// A letter of any other width would put those after it under the wrong blocks on screen.
+pub type Letter = Char where unicode.char_width(it) == 1
 
 // What shortening may do to an interval.
 pub type Role =
@@ -40,8 +44,8 @@ pub data Workout {
   // How the coach drew it.
   width: Size,
   scale: Scale,
-  levels: List<Effort>,                  // The efforts on the axis, going upward from 0%.
-  letters: Map<Char, Interval> = Map(),  // An interval that each letter stands under.
+  levels: List<Effort>,                    // The efforts on the axis, going upward from 0%.
+  letters: Map<Letter, Interval> = Map(),  // An interval that each letter stands under.
 }
 
 pub fn total_seconds(intervals: [Interval]) -> Int {
