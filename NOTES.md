@@ -53,6 +53,8 @@ None.
   letters give an exact effort.
 - A drawing that could be misread is refused, with its line: a floating mark, a tab, axis times that
   disagree, a letter under only part of a block, or a label that's unused or has an unknown word.
+- A letter that isn't one column wide is reported at the line that defines it, or else under the
+  skyline. One whose width depends on the terminal, such as `é` or `ж`, counts as one column.
 - Letters that run past the last mark add a rest, with that label.
 - Only `locked` locks. The name "warm-up" doesn't, and any interval may be locked.
 - A stretch can't be both easy and hard. A ramp is hard if either of its ends is.

@@ -41,6 +41,8 @@ c = "cool-down" locked
 - **Letters** under the times label the blocks above them, and go under every column of a block.
   Each letter's line may have a `"name"`, an exact time (`20s`), an exact effort (`105%`, or
   `55%-75%` for a ramp), and either `locked` or `easy`. `easy min 1m` stops trimming at a minute.
+  A letter has to be exactly one terminal column wide, so `é` and `ж` will do, but `热` is refused.
+  Names and titles may have any letters.
 - **`m` means minutes.** A distance belongs in the quoted name, as in `r = "400m" 1:30`. A label's
   time that's only a number and `m` is refused if it's more than ten times its block's width, but a
   distance within ten times that width is still taken as minutes. Other forms, such as `6:40:00`,

@@ -189,16 +189,17 @@ fn original_key(session: Workout, interval: Interval, taken: Set<Char>) -> Lette
 // Prefers a letter of the label itself, such as w for a warm-up.
 fn new_key(session: Workout, label: Str, taken: Set<Char>) -> Letter {
   for key in "{label.lower_ascii()}abcdefghijklmnopqrstuvwxyz".chars {
-    if key is 'a'..='z' and is_free(key, session, taken) { return key }
+    if key is 'a'..='z' and if_free(key, session, taken) is some(letter) { return letter }
   }
 
   for code in u32('A')..=0x10ffff {
-    if Char.of(code) is some(key) and is_free(key, session, taken) { return key }
+    if Char.of(code) is some(key) and if_free(key, session, taken) is some(letter) { return letter }
   }
 
-  panic("a workout has fewer labels than Unicode has letters")
+  panic("a workout has fewer labels than Unicode has narrow letters")
 }
 
-fn is_free(key: Char, session: Workout, taken: Set<Char>) -> Bool {
-  unicode.is_letter(key) and not taken.has(key) and not session.letters.has(key)
+fn if_free(key: Char, session: Workout, taken: Set<Char>) -> Letter? {
+  if not unicode.is_letter(key) or taken.has(key) or session.letters.has(key) { return none }
+  Letter.of(key)
 }

@@ -37,6 +37,7 @@ pub fn read_spans(letters: Line?, legend: [Line], start: Size, width: Size) -> L
   if letters is some(line) {
     for at, key in line.text.char_list() {
       if key != ' ' and at < start { fail line.mistake_at(at, "{key} is left of the skyline") }
+      if Letter.of(key) is none { fail line.mistake_at(at, wrong_width(key)) }
       if key != ' ' and not labels.has(key) {
         fail line.mistake_at(at, "say what {key} means, on a line such as {key} = easy")
       }
@@ -66,7 +67,8 @@ fn read_legend(lines: [Line]) -> Map<Char, Label> {
   var labels = Map<Char, Label>()
   for line in lines {
     (before, some(meaning)) = line.text.cut('=') else panic("a definition has an =")
-    key = before.trim().char_list()[0]
+    written = before.trim().char_list()[0]
+    key = Letter.of(written) else fail line.mistake(wrong_width(written))
     if not (unicode.is_letter(key) or key.is_digit()) {
       fail line.mistake("a label is a letter or a digit")
     }
@@ -77,6 +79,8 @@ fn read_legend(lines: [Line]) -> Map<Char, Label> {
 
   labels
 }
+
+fn wrong_width(key: Char) -> Text { "{key} isn't one column wide, so use another letter" }
 
 // A name has to be in quotes, so that a misspelled `locked` can't pass for one.
 fn read_label(key: Letter, line: Line, meaning: Str) -> Label {
