@@ -1002,3 +1002,52 @@ test "double-width letters don't get a locked warm-up cut" with scenarios {
   expected = refused(2, "-:8: 热 isn't one column wide, so use another letter")
   with_tool(() => { expect run_command("fit - 25m", input: skyline) == expected })
 }
+
+test "a ramp that's filled in with slashes is refused" with scenarios {
+  skyline = `
+     80% |    /###
+     60% |   //###
+     50% |  ///###
+     40% |########
+         +---------+
+         0         10:00
+    `
+  expected = refused(
+    2,
+    "-:3:10: these slashes would be read as several ramps, "
+      + "so fill in under a ramp with #, or give each ramp its own letter",
+  )
+  with_tool(() => { expect run_command("steps -", input: skyline) == expected })
+}
+
+test "gentle ramps, ramps with their own letters, and wide names and titles are read"
+    with scenarios {
+  skyline = `
+    title: 热身
+
+     80% |       /    /  /
+     60% |  //  //   /# /#
+     50% |//## ///  /##/##
+     40% |################
+         +---------+---------+
+         0         10:00     20:00
+          éééé abж
+
+    é = "热身" locked
+    a = "first"
+    b = "second"
+    ж = "third"
+    `
+  expected = printed(`
+    热身, 16:00
+      4:00 ramp from 40% to 60% - 热身 [locked]
+      1:00 at 40%
+      1:00 ramp from 40% to 50% - first
+      1:00 ramp from 40% to 60% - second
+      1:00 ramp from 40% to 80% - third
+      2:00 at 40%
+      2 reps of:
+        3:00 ramp from 40% to 80%
+    `)
+  with_tool(() => { expect run_command("steps -", input: skyline) == expected })
+}
