@@ -372,6 +372,46 @@ test "letters can divide a ramp, but never change its efforts" {
   }
 }
 
+// A column of slashes, which stand on `solid` rows of #.
+type Slashes = Int where 1 <= it <= 3
+data Stack { is_up: Bool, solid: Height, slashes: Slashes, has_letter: Bool }
+type Stacks = List<Stack> where 2 <= it.size <= 4
+
+fn Stack.mark(self, row: Int) -> Str {
+  if row > @solid + @slashes { return " " }
+  if row <= @solid { "#" } else if @is_up { "/" } else { "\\" }
+}
+
+test "slashes that are side by side in a row are one ramp, unless a letter parts them" (
+  stacks: Stacks,
+) {
+  rows = List.filled_by(7, at => stacks.map(stack => stack.mark(7 - at)).join(""))
+  letters = stacks.map(stack => if stack.has_letter { "a" } else { " " }).join("")
+  var file = ""
+  for at, row in rows { file += "{7 - at}0% |{row}\n" }
+  file += "    ++\n     1s\n     {letters}\n{if letters.has('a') { "a =" } else { "" }}"
+
+  found = read_workout(file) catch Mistake { message, line, column } {
+    if message.contains("fill in under a ramp") {
+      // It points at such a pair, and not at a gentle ramp.
+      (row, at) =
+        (rows[(line else panic("it has a line")) - 1], (column else panic("and a column")) - 6)
+      expect row[at - 1..at + 1] is "//" | "\\\\" and letters[at - 1] == letters[at]
+      expect stacks[at - 1].slashes + stacks[at].slashes > 2
+    }
+
+    return
+  }
+
+  var at = 0
+  for interval in found.intervals[..found.intervals.size - 1] {
+    at += interval.seconds
+    if letters[at - 1] == letters[at] {
+      expect rows.all(row => row[at - 1..at + 1] is not "//" | "\\\\")
+    }
+  }
+}
+
 const example: [u8] = embed "../examples/sprints.sky"
 const stray_marks = " \n#/\\|+-:=\"%09swé\t".char_list()
 
