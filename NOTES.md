@@ -51,6 +51,7 @@ None.
   rows of 40%, 50%, 60% and 150%, it's at 113% where it crosses the 60% line.
 - A change of letter starts a new interval. Partway along a row of slashes, it's refused unless both
   letters give an exact effort.
+- A letter beside a column that has none counts as a change of letter, so it parts two steep ramps.
 - A drawing that could be misread is refused, with its line: a floating mark, a tab, axis times that
   disagree, a letter under only part of a block, or a label that's unused or has an unknown word.
 - A letter that isn't one column wide is reported at the line that defines it, or else under the

@@ -38,6 +38,9 @@ c = "cool-down" locked
 - **`/` and `\`** are ramps. A slash spans from the row below to its own. Put several side by side
   for a gentle ramp, or stack them for a steep one. A ramp is straight, so for a bend, give each
   part its own letter.
+- **Fill in under a ramp with `#`,** and not with more slashes. Neighboring columns that have the
+  same slash in the same row are refused if either has more than one slash, unless the letter under
+  them changes there. So if they really are separate ramps, give each its own letter.
 - **Letters** under the times label the blocks above them, and go under every column of a block.
   Each letter's line may have a `"name"`, an exact time (`20s`), an exact effort (`105%`, or
   `55%-75%` for a ramp), and either `locked` or `easy`. `easy min 1m` stops trimming at a minute.

@@ -47,31 +47,40 @@ fn choose_scale(session: Workout) -> Scale {
 fn shape_all(intervals: [Interval], levels: [Effort], scale: Scale) -> List<Shape> {
   var shapes = intervals.map(interval => shape(interval, levels, scale))
 
+  // Ramps that meet partway along a row of slashes have to say where they start and end.
   for at, interval in intervals {
-    is_last = at == intervals.size - 1
-
-    // Ramps that meet partway along a row of slashes have to say where they start and end.
-    if (at > 0 and meet_in_row(shapes[at - 1], shapes[at]))
-        or (not is_last and meet_in_row(shapes[at], shapes[at + 1])) {
+    if with_neighbor(shapes, at, meet_in_row) {
       efforts = "{interval.from}%-{interval.to}%"
       shapes[at].label = shapes[at].label.map(label => "{label} {efforts}") else efforts
       shapes[at].is_for_one_block = true
     }
+  }
 
-    // Blocks that would run together, and a final rest, can only be seen by their letters.
-    is_hidden = (at > 0 and runs_into(shapes[at - 1], shapes[at]))
-      or if is_last { interval.peak() == 0 } else { runs_into(shapes[at], shapes[at + 1]) }
-    if is_hidden and shapes[at].label is none {
-      shapes[at].label = clock(interval.seconds)
-      shapes[at].is_for_one_block = true
-    }
+  // Blocks that would run together, and a final rest, can only be seen by their letters.
+  hidden = List.filled_by(shapes.size, at => at).filter(at => {
+    is_final_rest = at == shapes.size - 1 and intervals[at].peak() == 0
+    shapes[at].label is none and (is_final_rest or with_neighbor(shapes, at, run_together))
+  })
+
+  for at in hidden {
+    shapes[at].label = clock(intervals[at].seconds)
+    shapes[at].is_for_one_block = true
   }
 
   shapes
 }
 
-fn runs_into(left: Shape, right: Shape) -> Bool {
-  right.columns[0].continues(left.columns[left.columns.size - 1])
+// Returns whether this shape and one beside it pass the test.
+fn with_neighbor(shapes: [Shape], at: Size, passes: fn(Shape, Shape) -> Bool) -> Bool {
+  (at > 0 and passes(shapes[at - 1], shapes[at]))
+    or (at + 1 < shapes.size and passes(shapes[at], shapes[at + 1]))
+}
+
+// They can't be read as two blocks unless their letters differ. If their slashes overlap, having
+// different labels sees to that, even if one has no label at all.
+fn run_together(left: Shape, right: Shape) -> Bool {
+  (last, first) = (left.columns[left.columns.size - 1], right.columns[0])
+  first.continues(last) or (first.overlaps(last) and left.label == right.label)
 }
 
 fn meet_in_row(left: Shape, right: Shape) -> Bool {
@@ -156,7 +165,7 @@ fn draw_labels(session: Workout, corner: Size, shapes: [Shape]) -> List<Text> {
     // Neighbors with the same label take turns with two letters, if one would make them one block.
     if at == 0 or shapes[at - 1].label != label {
       is_alternate = false
-    } else if shape.is_for_one_block or runs_into(shapes[at - 1], shape) {
+    } else if shape.is_for_one_block or run_together(shapes[at - 1], shape) {
       is_alternate = not is_alternate
     }
 

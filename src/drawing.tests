@@ -107,6 +107,12 @@ test "every pair of neighboring shapes reads back" {
   expect_reads_back(Workout { ..samples.session(""), intervals })
 }
 
+test "steep ramps side by side get different letters, so that they aren't one that's filled in" {
+  (from, to) = each((40, 100), (100, 40))
+  ramp = Interval { seconds: each(30, 45), from, to, name: each("", "surge") }
+  expect_reads_back(Workout { ..samples.session(""), intervals: [ramp, ramp, ramp] })
+}
+
 test "a ramp is drawn straight enough to read back, however wide and tall" {
   ends = each((0, each(1..=12)), (each(1..=12), 0))
   intervals: List<Interval> = [Interval { seconds: each(1..=25), from: ends.0, to: ends.1 }]

@@ -38,6 +38,7 @@ pub fn read_workout(file: Str) -> Workout {
   session.width = columns.size
 
   for span in spans {
+    check_slashes(columns, span, page.rows, corner + 1)
     blocks = silhouette.blocks(columns[span.start..span.end])
     var intervals = blocks.map(block => measure(block, session, page.axis))
     if span.label is some(label) {
@@ -57,6 +58,20 @@ pub fn read_workout(file: Str) -> Workout {
   }
 
   session
+}
+
+// Otherwise a ramp that's filled in with slashes would start again in each column. The first column
+// is at position `start` of each row.
+fn check_slashes(columns: [Column], span: Span, rows: [Line], start: Int) {
+  for at in span.start + 1..span.end {
+    if columns[at].overlaps(columns[at - 1]) {
+      fail rows[rows.size - min(columns[at].top, columns[at - 1].top)].mistake_at(
+        start + at,
+        "these slashes would be read as several ramps, "
+          + "so fill in under a ramp with #, or give each ramp its own letter",
+      )
+    }
+  }
 }
 
 // Looks at each change of letter. The first column is at position `start` of the line.

@@ -31,6 +31,14 @@ pub fn Column.continues(self, previous: Column) -> Bool {
 // A gentle ramp spends several columns in one row, so no row gives the effort between two of them.
 pub fn Column.shares_row(self, previous: Column) -> Bool { self == previous and @top - @solid == 1 }
 
+// Both have the same slash in some row, but aren't one gentle ramp. That's how a ramp looks when
+// it's filled in with slashes, so only a change of letter can make them two ramps.
+pub fn Column.overlaps(self, previous: Column) -> Bool {
+  @slope == previous.slope
+    and max(@solid, previous.solid) < min(@top, previous.top)
+    and not @shares_row(previous)
+}
+
 // Reads the columns from position `start` up to the last mark. `rows` are in the order of the file.
 pub fn read_columns(rows: [Line], start: Size) -> List<Column> {
   var columns = List<Column>()
