@@ -1051,3 +1051,36 @@ test "gentle ramps, ramps with their own letters, and wide names and titles are 
     `)
   with_tool(() => { expect run_command("steps -", input: skyline) == expected })
 }
+
+test "short easy stretches don't take the whole cut" with scenarios {
+  skyline = `
+    110% |      #####
+     60% |# # # #####
+     50% |# # # ###################################
+     40% |#########################################
+         +---------+---------+---------+---------+
+         0         10:00     20:00     30:00     40:00
+          dddddd     hhhhhhhhhhhhhhhhhhhhhhhhhhhhhh
+
+    d = "drills" easy
+    h = "ride home" easy
+    `
+  expected = printed(`
+    // Shortened from 41:00 to 35:00, to fit in 35:00. In the original:
+    //   at 0:00, 1:00 drills left out
+    //   at 11:00, 30:00 ride home trimmed to 25:00
+    title: Workout
+
+    110% |     #####
+     60% | # # #####
+     50% | # # ##############################
+     40% |###################################
+         +---------+---------+---------+---------+
+         0         10:00     20:00     30:00     40:00
+          ddddd     hhhhhhhhhhhhhhhhhhhhhhhhh
+
+    d = "drills" easy
+    h = "ride home" easy
+    `)
+  with_tool(() => { expect run_command("fit - 35m", input: skyline) == expected })
+}
