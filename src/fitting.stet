@@ -5,7 +5,7 @@ import ./rungs { RungCut, is_cut_by_rungs, loses_no_rung }
 import ./safety { is_safe }
 import ./skipping { CannotSkip, after_skipping, can_skip, is_named, leave_out }
 import ./thinning { Site, Thinned, is_safe_cut }
-import ./trimming { fully_trimmed, is_trimmed_from }
+import ./trimming { fully_trimmed, is_trimmed_evenly, is_trimmed_from }
 import ./units { Effort, Length, clock }
 import ./workout { Interval, Workout, total_seconds }
 
@@ -45,6 +45,16 @@ pub fn fit(
   spec written = if with_ladders { repeats.find_ladders(plain, session.hard_from) } else { plain }
   claim if succeeds {
     is_trimmed_from(drawn, after_skipping(skips, result.untrimmed.kept), result.kept)
+  }
+
+  claim if succeeds {
+    is_trimmed_evenly(
+      drawn,
+      after_skipping(skips, result.untrimmed.kept),
+      result.kept,
+      session.hard_from,
+      session.scale,
+    )
   }
 
   claim if succeeds {

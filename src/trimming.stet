@@ -82,6 +82,33 @@ pub spec fn is_trimmed_from(drawn: [Interval], kept: [Int], trimmed: [Int]) -> B
   }
 }
 
+// Each stretch's cut is less than a column from its exact share, which is in proportion to what it
+// can spare.
+pub spec fn is_trimmed_evenly(
+  drawn: [Interval],
+  kept: [Int],
+  trimmed: [Int],
+  hard_from: Effort,
+  scale: Scale,
+) -> Bool {
+  excess = kept.sum() - trimmed.sum()
+  total = kept.sum() - fully_trimmed(drawn, kept, hard_from)
+  kept.size == drawn.size and trimmed.size == drawn.size and every at in 0..drawn.size {
+    is_near_share(
+      kept[at] - trimmed[at],
+      excess,
+      can_spare(drawn, kept, hard_from, at),
+      total,
+      scale,
+    )
+  }
+}
+
+// The exact share is `excess * spare / total`.
+spec fn is_near_share(cut: Int, excess: Int, spare: Int, total: Int, scale: Int) -> Bool {
+  if total == 0 { cut == 0 } else { (cut * total - excess * spare).abs() < scale * total }
+}
+
 // Trims just enough to fit the slot.
 pub fn trim(
   drawn: [Interval],
@@ -93,6 +120,7 @@ pub fn trim(
   require kept.size == drawn.size, shortest(drawn, kept, hard_from) <= slot
   claim result.sum() == min(kept.sum(), slot)
   claim is_trimmed_from(drawn, kept, result)
+  claim is_trimmed_evenly(drawn, kept, result, hard_from, scale)
   claim every at in 0..drawn.size {
     if drawn[at].is_hard(hard_from) { result[at] == kept[at] }
   }
@@ -122,6 +150,9 @@ fn share_out(excess: Int, spares: [Int], scale: Scale) -> List<Int> {
   require 0 <= excess <= spares.sum(), spares.all(spare => spare >= 0)
   claim result.sum() == excess and result.size == spares.size
   claim every at in 0..spares.size { 0 <= result[at] <= spares[at] }
+  claim every at in 0..spares.size {
+    is_near_share(result[at], excess, spares[at], spares.sum(), scale)
+  }
 
   var shares = List<Int>(), left = excess, spare_left = spares.sum()
   for at, spare in spares {
