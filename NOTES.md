@@ -38,6 +38,8 @@ None.
 12. A stretch that I named is left out whole, even if the session already fits, and freed time never
     brings it back.
 13. If what's left after skipping fits the slot, nothing else goes or changes.
+14. Each easy stretch's cut is less than a column away from its exact share, wherever it's drawn.
+    That share is in proportion to what it can spare.
 
 ## Other rules that a user would notice
 
@@ -63,8 +65,11 @@ None.
 - Up to three intervals can go between rounds. None may be hard, and each is easier than the round's
   peak.
 - A nested repeat loses the same number of rounds in every set. Time that's freed by removing a
-  round goes back to the easy stretches, which share a cut in proportion to what each can spare, in
-  whole columns. So those in the rounds of a repeat can end up with different lengths.
+  round goes back to the easy stretches.
+- Each easy stretch first loses its share of the cut, rounded down to whole columns. They're then
+  taken in order of how much that rounding dropped, most first, and the earlier of equals first.
+  Each loses one more column, or less if that's all that it can spare or all that's still over. So
+  those in the rounds of a repeat can end up with different lengths.
 - A repeat with nothing hard in it loses no rounds if it's drawn between hard intervals.
 - Repeats are found before ladders, except that a pyramid keeps its doubled top. Ladders are found
   in what's left, inside a round too: from the left, each as long as it can be.

@@ -83,7 +83,8 @@ So `7:30 mile` is accepted, and `7.30 mile` and `4:30 W` are refused.
 
 ## Fit a shorter slot
 
-`fit` trims the easy stretches, and removes rounds if that isn't enough.
+`fit` trims the easy stretches, and removes rounds if that isn't enough. The easy stretches share the
+cut in proportion to what each can spare.
 
 ```
 $ skyline fit examples/sprints.sky 25m
@@ -256,6 +257,8 @@ baselines that were read. Reading them, and printing instructions and refusals, 
 - Without `--skip`, a session that already fits keeps every second.
 - If it's enough to skip, and to trim the easy stretches before and after the hard work, the slot is
   never refused and no round or rung goes. Trimming never takes a session below its slot.
+- Each easy stretch's cut is less than one of the original's columns away from its exact share.
+  Which way it's rounded is only tested.
 - When a slot is refused, the longer time that's offered is the length of some safe version, with
   the named stretches skipped.
 - When `fit` prints a skyline, it was made from the session that was read, with that drawing's own

@@ -1,5 +1,7 @@
 // Trims the stretches that are marked easy. As in the safety module, `kept` has the seconds that
 // remain of each drawn interval.
+part proofs/trimming
+
 import ./axes { Scale }
 import ./safety { are_hard_neighbors, is_safe, remains_hard }
 import ./units { Effort }
@@ -144,8 +146,9 @@ pub fn trim(
   trimmed
 }
 
-// Splits `excess` in proportion to what each stretch can spare. The shares are whole columns where
-// they can be, which gives round times.
+// Splits `excess` in proportion to what each stretch can spare. The shares are rounded down to
+// whole columns, which gives round times, and what's still over goes to those that were rounded
+// most.
 fn share_out(excess: Int, spares: [Int], scale: Scale) -> List<Int> {
   require 0 <= excess <= spares.sum(), spares.all(spare => spare >= 0)
   claim result.sum() == excess and result.size == spares.size
@@ -154,25 +157,56 @@ fn share_out(excess: Int, spares: [Int], scale: Scale) -> List<Int> {
     is_near_share(result[at], excess, spares[at], spares.sum(), scale)
   }
 
-  var shares = List<Int>(), left = excess, spare_left = spares.sum()
-  for at, spare in spares {
-    invariant shares.sum() + left == excess and 0 <= left <= spare_left == spares[at..].sum()
+  if excess == 0 { return List.filled(spares.size, 0) }
 
-    if left == 0 {
-      shares.push(0)
-    } else {
-      fair = left.mul_div(spare, spare_left, :ceiling) else panic("a share is at most the whole")
+  total = spares.sum()
+  rounded = spares.map(spare => round_share(excess, spare, total, scale))
+  var order = List.filled_by(spares.size, at => at).filter(at => rounded[at].dropped > 0)
+  spec inexact = order
+  order.sort_by(at => -rounded[at].dropped)
+  var shares = rounded.map(share => share.seconds), left = excess - shares.sum()
 
-      // Rounding up means that the later stretches can always spare what's left.
-      prove left - fair <= spare_left - spare
-
-      share = min(fair.round_up(scale), min(spare, left))
-      shares.push(share)
-      left -= share
+  // What's still over is just what the rounding dropped, so one pass is enough.
+  proof rounding_adds_up(rounded, spares, excess, total)
+  prove inexact.sum(at => rounded[at].dropped) == rounded.sum(share => share.dropped)
+  proof permutation_sum(order, inexact, at => rounded[at].dropped)
+  prove order.sum(at => rounded[at].dropped) == left * total
+  prove inexact.all_distinct(at => at)
+  proof permutation_distinct(order, inexact, at => at)
+  for index, at in order {
+    invariant shares.size == spares.size and shares.sum() + left == excess
+    invariant 0 <= left and left * total <= order[index..].sum(later => rounded[later].dropped)
+    invariant every later in order[index..] { shares[later] == rounded[later].seconds }
+    invariant every other in 0..spares.size {
+      0 <= shares[other] <= spares[other]
+        and is_near_share(shares[other], excess, spares[other], total, scale)
     }
 
-    spare_left -= spare
+    more = min(scale, min(spares[at] - shares[at], left))
+    prove shares[at] == rounded[at].seconds and rounded[at].dropped > 0
+    prove every later in order[index + 1..] { rounded[later].dropped > 0 }
+    prove order[index + 1..].sum(later => rounded[later].dropped) >= 0
+    prove order[index..].sum(later => rounded[later].dropped)
+      == rounded[at].dropped + order[index + 1..].sum(later => rounded[later].dropped)
+    prove more == left or more * total >= rounded[at].dropped
+    prove 0 <= more * total <= scale * total
+    prove is_near_share(shares[at] + more, excess, spares[at], total, scale)
+    shares[at] += more
+    left -= more
   }
 
   shares
+}
+
+// `dropped` is what rounding took from the exact share, times the total, which makes it whole.
+type Share { seconds: Int, dropped: i128 }
+
+fn round_share(excess: Int, spare: Int, total: Int, scale: Scale) -> Share {
+  require 0 < excess <= total, 0 <= spare <= total
+  claim result.seconds * total + result.dropped == excess * spare
+  claim 0 <= result.seconds <= spare and 0 <= result.dropped < scale * total
+  claim result.dropped <= (spare - result.seconds) * total
+
+  (exact, column) = (i128(excess) * spare, i128(scale) * total)
+  Share { seconds: Int(exact / column) * scale, dropped: exact % column }
 }
