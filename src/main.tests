@@ -1084,3 +1084,61 @@ test "short easy stretches don't take the whole cut" with scenarios {
     `)
   with_tool(() => { expect run_command("fit - 35m", input: skyline) == expected })
 }
+
+test "a block doesn't get the letter of another that no longer needs it" with scenarios {
+  skyline = `
+    150% |   #
+    110% |## # #
+     40% |######
+         +---------+
+         0         10:00
+          tt s s
+
+    t = 2:00
+    s = 20s
+    `
+  expected = printed(`
+    // At 4:40, this already fits in 1:00:00.
+    title: Workout
+
+    150% |   #
+    110% |## # #
+     40% |######
+         +---------+
+         0         10:00
+             s s
+
+    s = 0:20
+    `)
+  with_tool(() => { expect run_command("fit - 1h", input: skyline) == expected })
+}
+
+test "two letters that mean the same stay with their own blocks" with scenarios {
+  skyline = `
+    110% |   ##  ##  ##
+     50% |#####  ##  #####
+     40% |################
+         +---------+---------+
+         0         10:00     20:00
+          www          ccc
+
+    w = locked
+    c = locked
+    `
+  expected = printed(`
+    // Shortened from 16:00 to 12:00, to fit in 12:00. In the original:
+    //   at 3:00, 3 reps cut to 2
+    title: Workout
+
+    110% |   ##  ##
+     50% |#####  #####
+     40% |############
+         +---------+---------+
+         0         10:00     20:00
+          www      ccc
+
+    w = locked
+    c = locked
+    `)
+  with_tool(() => { expect run_command("fit - 12m", input: skyline) == expected })
+}
