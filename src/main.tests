@@ -1142,3 +1142,78 @@ test "two letters that mean the same stay with their own blocks" with scenarios 
     `)
   with_tool(() => { expect run_command("fit - 12m", input: skyline) == expected })
 }
+
+table Look | rows: [Str; 3] {
+  low      | [" ", " ", "#"]
+  middle   | [" ", "#", "#"]
+  high     | ["#", "#", "#"]
+  ramp     | ["/", "/", "#"]
+}
+
+table Meaning | words: Str {
+  nothing     | ""
+  named       | `"x"`
+  locked      | "locked"
+  easy        | "easy"
+  one_column  | "1:00"
+  short       | "20s"
+}
+
+type Key = a | b | e
+data Patch { look: Look, is_wide: Bool, key: Key? }
+type Patches = List<Patch> where 1 <= it.size <= 6
+
+// Draws the patches side by side, and then again for each further round. It may not be readable.
+fn lettered_skyline(patches: [Patch], rounds: Int, meanings: [Meaning; 3]) -> Text {
+  columns =
+    patches.flat_map(patch => List.filled(if patch.is_wide { 2 } else { 1 }, patch)).repeat(rounds)
+  var skyline = "hard: 95%\n"
+  for row, effort in [90, 60, 40] {
+    skyline += "{effort}% |{columns.map(column => column.look.rows[row]).join("")}\n"
+  }
+
+  skyline += "    ++\n     1m\n     {columns.map(column => column.key?.name else " ").join("")}\n"
+  for key in Key.all {
+    if patches.any(patch => patch.key == key) {
+      skyline += "{key.name} = {meanings[Int(key)].words}\n"
+    }
+  }
+
+  skyline
+}
+
+// Returns the letter under each interval, or "" if it has none, by making each letter its own name.
+fn letters_under(skyline: Str) -> List<Text> {
+  lines = skyline.replace(`"x"`, "").lines().map(line => {
+    if line.cut_text(" =") is (key, some(_)) { "{line} \"{key}\"" } else { "{line}" }
+  })
+
+  reading.read_workout(lines.join("\n")).intervals.map(interval => interval.name)
+}
+
+test "a block that's drawn with a letter has its own, or else one that the coach didn't use" (
+  patches: Patches,
+  rounds: samples.Sets,
+  meanings: [Meaning; 3],
+  percent: Percent?,
+) with scenarios {
+  skyline = lettered_skyline(patches, rounds, meanings)
+  session = reading.read_workout(skyline) catch _ { return }
+  given = letters_under(skyline)
+  with_tool(() => {
+    (short, slot) = refit(skyline, percent else 100)
+    kept = fitting.fit(session, slot).kept
+    own = List.filled_by(given.size, at => at).filter(at => kept[at] > 0).map(at => given[at])
+    var seen = Set<Text>()
+    for at, letter in letters_under(short) {
+      if letter.is_empty() { continue }
+
+      // Only shortening can make blocks that shared a letter need different ones.
+      if not own[at].is_empty() and (seen.add(own[at]) or percent is none) {
+        expect letter == own[at]
+      } else {
+        expect letter == own[at] or not given.has(letter)
+      }
+    }
+  })
+}
