@@ -97,8 +97,12 @@ None.
 - A trimmed ramp keeps the efforts at both of its ends.
 - An easy stretch's `min` limits trimming. It can still go along with a round that it's part of.
 - A session that already fits is redrawn unchanged but for what's skipped, and is never lengthened.
-- A redrawn skyline keeps the coach's scale, rows and letters, but not their comments. Its scale is
-  made coarser if its time would need more columns than both 120 and the original.
+- A redrawn skyline keeps the coach's scale and rows, but not their comments. Its scale is made
+  coarser if its time would need more columns than both 120 and the original.
+- A block that's redrawn with a letter has the one that I gave it. If it had none, it gets one that
+  I didn't use. Where blocks that shared a letter now need different ones, the first keeps it, as do
+  any that can share its label, and the others get ones that I didn't use. A letter that's no longer
+  needed may go. Letters make no difference to what folds together.
 - A pace is scaled by speed, so 200% takes half the time. A pace has to be written as m:ss.
 - A unit is a rate if it's divided only by times, `kg`, `lb` or `l`, and doesn't start with what may
   be a time (`secs/kg`). The `m` of `m/s` is meters.

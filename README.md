@@ -113,7 +113,8 @@ h = "ride home" easy
 c = "cool-down" locked
 ```
 
-That's a skyline file too, so you can save it or pass it on:
+Each block keeps your letter, unless it no longer needs one. A block that needs a new letter gets one
+that you didn't use. The result is a skyline file too, so you can save it or pass it on:
 
 ```
 skyline fit examples/sprints.sky 25m | skyline steps - --clients examples/clients.txt --only Ben

@@ -21,7 +21,7 @@ pub fn draw(session: Workout) -> Text {
   levels.sort()
   levels.dedup()
 
-  shapes = shape_all(session.intervals, levels, scale)
+  shapes = shape_all(session, levels, scale)
   columns = shapes.flat_map(shape => shape.columns)
   corner = "{levels[levels.size - 1]}% ".size
 
@@ -44,30 +44,58 @@ fn choose_scale(session: Workout) -> Scale {
   min(session.scale * factor, coarsest_scale)
 }
 
-fn shape_all(intervals: [Interval], levels: [Effort], scale: Scale) -> List<Shape> {
-  var shapes = intervals.map(interval => shape(interval, levels, scale))
+fn shape_all(session: Workout, levels: [Effort], scale: Scale) -> List<Shape> {
+  var shapes = session.intervals.map(interval => shape(interval, levels, scale))
+  add_efforts(edit shapes, session)
+  label_hidden(edit shapes, session)
+  shapes
+}
 
-  // Ramps that meet partway along a row of slashes have to say where they start and end.
-  for at, interval in intervals {
-    if with_neighbor(shapes, at, meet_in_row) {
+// Ramps that meet partway along a row of slashes have to say where they start and end. Equal ramps
+// that share their letter say so too, so that they can go on sharing it.
+fn add_efforts(edit shapes: List<Shape>, session: Workout) {
+  var shared_ramps = Set<(Letter?, Effort, Effort)>()
+  for at, interval in session.intervals {
+    if session.letters.has(at) and with_neighbor(shapes, at, meet_in_row) {
+      shared_ramps.add((session.letters.get(at), interval.from, interval.to))
+    }
+  }
+
+  for at, interval in session.intervals {
+    if with_neighbor(shapes, at, meet_in_row)
+        or shared_ramps.has((session.letters.get(at), interval.from, interval.to)) {
       efforts = "{interval.from}%-{interval.to}%"
       shapes[at].label = shapes[at].label.map(label => "{label} {efforts}") else efforts
       shapes[at].is_for_one_block = true
     }
   }
+}
 
-  // Blocks that would run together, and a final rest, can only be seen by their letters.
+// Blocks that would run together, and a final rest, can only be seen by their letters. Their label
+// is their time, or is empty if a time would keep them from sharing the coach's letter.
+fn label_hidden(edit shapes: List<Shape>, session: Workout) {
   hidden = List.filled_by(shapes.size, at => at).filter(at => {
-    is_final_rest = at == shapes.size - 1 and intervals[at].peak() == 0
+    is_final_rest = at == shapes.size - 1 and session.intervals[at].peak() == 0
     shapes[at].label is none and (is_final_rest or with_neighbor(shapes, at, run_together))
   })
 
+  var previous = Map<Letter, Size>(), untimed = Set<Letter>()
   for at in hidden {
-    shapes[at].label = clock(intervals[at].seconds)
-    shapes[at].is_for_one_block = true
+    letter = session.letters.get(at) else continue
+    if previous.get(letter) is some(before)
+        and (before == at - 1
+          or session.intervals[before].seconds != session.intervals[at].seconds) {
+      untimed.add(letter)
+    }
+
+    previous[letter] = at
   }
 
-  shapes
+  for at in hidden {
+    is_untimed = session.letters.get(at) is some(letter) and untimed.has(letter)
+    shapes[at].label = if is_untimed { "" } else { clock(session.intervals[at].seconds) }
+    shapes[at].is_for_one_block = not is_untimed
+  }
 }
 
 // Returns whether this shape and one beside it pass the test.
@@ -155,22 +183,24 @@ fn draw_time_axis(corner: Size, width: Size, scale: Scale) -> List<Text> {
 // Returns the line of letters and the legend, or nothing if no shape has a label.
 fn draw_labels(session: Workout, corner: Size, shapes: [Shape]) -> List<Text> {
   var letters = " ".repeat(corner + 1), legend = List<Text>()
-  var keys = Map<(Text, Bool), Letter>(), taken = Set<Char>(), is_alternate = false
+  var keys = Map<(Letter?, Text, Bool), Letter>(), taken = Set<Char>(), is_alternate = false
   for at, shape in shapes {
     label = shape.label else {
       letters += " ".repeat(shape.columns.size)
       continue
     }
 
-    // Neighbors with the same label take turns with two letters, if one would make them one block.
-    if at == 0 or shapes[at - 1].label != label {
-      is_alternate = false
-    } else if shape.is_for_one_block or run_together(shapes[at - 1], shape) {
-      is_alternate = not is_alternate
-    }
+    // Neighbors that are alike take turns with two letters, if one would make them one block.
+    given = session.letters.get(at)
+    is_alternate = not is_alternate
+      and at > 0
+      and session.letters.get(at - 1) == given
+      and shapes[at - 1].label == label
+      and (shape.is_for_one_block or run_together(shapes[at - 1], shape))
 
-    key = keys.get_or_insert_by((label, is_alternate), () => {
-      original_key(session, session.intervals[at], taken) else new_key(session, label, taken)
+    // The coach's letter stays with the first block that had it, and with any that can share it.
+    key = keys.get_or_insert_by((given, label, is_alternate), () => {
+      if given is some(own) and not taken.has(own) { own } else { new_key(session, label, taken) }
     })
 
     if taken.add(key) { legend.push("{key} = {label}") }
@@ -178,21 +208,6 @@ fn draw_labels(session: Workout, corner: Size, shapes: [Shape]) -> List<Text> {
   }
 
   if legend.is_empty() { [] } else { [letters, ""] + legend }
-}
-
-// Returns the letter that the coach gave to this interval, or to the one that it was trimmed from.
-fn original_key(session: Workout, interval: Interval, taken: Set<Char>) -> Letter? {
-  var similar: Letter? = none
-  for key, original in session.letters {
-    if taken.has(key) or original.name != interval.name or original.role != interval.role {
-      continue
-    }
-
-    if original == interval { return key }
-    if similar is none { similar = key }
-  }
-
-  similar
 }
 
 // Prefers a letter of the label itself, such as w for a warm-up.
@@ -209,6 +224,6 @@ fn new_key(session: Workout, label: Str, taken: Set<Char>) -> Letter {
 }
 
 fn if_free(key: Char, session: Workout, taken: Set<Char>) -> Letter? {
-  if not unicode.is_letter(key) or taken.has(key) or session.letters.has(key) { return none }
+  if not unicode.is_letter(key) or taken.has(key) or session.used_letters.has(key) { return none }
   Letter.of(key)
 }

@@ -49,10 +49,39 @@ test "the coach's own letters are kept, even for a trimmed stretch" {
 }
 
 test "of two letters with the same name and mark, each stays with its own interval" {
-  var session =
-    reading.read_workout("9% |# #\n5% |###\n   +-+\n     2m\n    a b\n\na = 10s\nb = 20s")
-  session.intervals.remove(0)
-  expect draw(session).ends_with("\nb = 0:20\n")
+  session = reading.read_workout("9% |# #\n5% |###\n   +-+\n     2m\n    a b\n\na = 10s\nb = 20s")
+  expect draw(session.keeping([0, 60, 20])).ends_with("\nb = 0:20\n")
+}
+
+// Returns the letters and the legend, once `kept` seconds of each interval are redrawn.
+fn relabeled(rows: Str, labels: Str, kept: [Int]) -> Text {
+  session = reading.read_workout("{rows}\n    ++\n     1m\n     {labels}").keeping(kept)
+  expect_reads_back(session)
+  lines = draw(session).lines()
+  axis = lines.find_where(line => line.has('+')) else panic("a skyline has a time axis")
+  lines[axis + 2..].join("\n").trim()
+}
+
+test "where blocks that shared a letter need different ones, the first keeps it" {
+  (rows, labels) = ("60% |# # #\n40% |######", "xxxxxe\nx = easy\ne = locked")
+  expect relabeled(rows, labels, [60, 30, 60, 30, 60, 0]) == "xaxax\n\nx = easy\na = 0:30 easy"
+  expect relabeled(rows, labels, [30, 60, 60, 0, 0, 0]) == "xaa\n\nx = 0:30 easy\na = easy"
+  expect relabeled(rows, labels, [60, 0, 60, 60, 0, 0]) == "xax\n\nx = easy\na = easy"
+}
+
+test "blocks go on sharing a letter, if one label will do for them all" {
+  expect relabeled("40% |####", "xyxx\nx =\ny =", [60, 60, 120]) == "xyxx\n\nx =\ny = 1:00"
+  expect relabeled("60% |  ##\n40% |####", "xyyx\nx =\ny =", [60, 60, 60, 60])
+    == "xyyx\n\nx = 1:00\ny ="
+
+  ramps = `x = "climb" 40%-60%`
+  expect relabeled("60% |// /\n40% |####", "xy x\n{ramps}\ny = 40%-60%", [60, 60, 60, 60])
+    == "xy x\n\n{ramps}\ny = 40%-60%"
+}
+
+test "a block that had no letter doesn't get one of the coach's, even one that's gone" {
+  expect relabeled("60% |# # #\n40% |#####", " a  b\na =\nb = 20s", [60, 0, 60, 60, 0])
+    == "cd\n\nc = 1:00\nd = 1:00"
 }
 
 test "a row stays, even if nothing reaches it any more" {

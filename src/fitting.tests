@@ -55,8 +55,7 @@ test "the new skyline fits, and does no harm" (parts: Parts, percent: Percent) {
     fit(session, slot)
   }
 
-  found =
-    reading.read_workout(drawing.draw(Workout { ..session, intervals: short.intervals })).intervals
+  found = reading.read_workout(drawing.draw(session.keeping(short.kept))).intervals
   expect found == short.intervals and total_seconds(found) <= slot
   expect found.filter(it => it.role is :locked) == drawn.filter(it => it.role is :locked)
   for recovery in recoveries(found, 80) { expect recoveries(drawn, 80).has(recovery) }
@@ -109,8 +108,7 @@ test "a skyline with ladders fits, and does no harm" (
     fit(session, slot, true)
   }
 
-  found =
-    reading.read_workout(drawing.draw(Workout { ..session, intervals: short.intervals })).intervals
+  found = reading.read_workout(drawing.draw(session.keeping(short.kept))).intervals
   expect found == short.intervals and total_seconds(found) <= slot
   expect found.filter(it => it.role is :locked) == drawn.filter(it => it.role is :locked)
   expect_recoveries(drawn, short, hard_from)
@@ -232,8 +230,7 @@ test "a skyline with stretches skipped fits, and does no harm" (
     without_drills(letters, slot, with_ladders)
   }
 
-  found =
-    reading.read_workout(drawing.draw(Workout { ..session, intervals: short.intervals })).intervals
+  found = reading.read_workout(drawing.draw(session.keeping(short.kept))).intervals
   expect found == short.intervals and 0 < total_seconds(found) <= slot
   expect found.all(interval => interval.name is not "drills" | "Drills")
   expect found.filter(it => it.role is :locked) == drawn.filter(it => it.role is :locked)

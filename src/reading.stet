@@ -43,7 +43,8 @@ pub fn read_workout(file: Str) -> Workout {
     var intervals = blocks.map(block => measure(block, session, page.axis))
     if span.label is some(label) {
       label.apply(edit intervals, session.hard_from)
-      session.letters[label.key] = intervals[0]
+      session.used_letters.add(label.key)
+      for at in 0..intervals.size { session.letters[session.intervals.size + at] = label.key }
     }
 
     session.intervals.append(intervals)

@@ -44,8 +44,23 @@ pub data Workout {
   // How the coach drew it.
   width: Size,
   scale: Scale,
-  levels: List<Effort>,                    // The efforts on the axis, going upward from 0%.
-  letters: Map<Letter, Interval> = Map(),  // An interval that each letter stands under.
+  levels: List<Effort>,                // The efforts on the axis, going upward from 0%.
+  letters: Map<Size, Letter> = Map(),  // The letter under each interval, by its position.
+  used_letters: Set<Letter> = Set(),   // These include the letters of intervals that have gone.
+}
+
+// What's left with `kept` seconds of each interval. Each that remains still has its own letter.
+pub fn Workout.keeping(self, kept: [Int]) -> Workout {
+  require kept.size == @intervals.size
+
+  var left = Workout { ..self, intervals: [], letters: Map() }
+  for at, interval in @intervals {
+    if kept[at] == 0 { continue }
+    if @letters.get(at) is some(letter) { left.letters[left.intervals.size] = letter }
+    left.intervals.push(Interval { ..interval, seconds: kept[at] })
+  }
+
+  left
 }
 
 pub fn total_seconds(intervals: [Interval]) -> Int {
