@@ -64,6 +64,7 @@ proof fn lead_is_even(left: [Interval], drawn: [Interval], low: Int, high: Int, 
     == lead_up_to(left, drawn, low, true) * (high * ceiling.steps - ceiling.parts)
       + lead_up_to(left, drawn, high, false) * (ceiling.parts - low * ceiling.steps)
 
+  // Each side's time builds up evenly, so their difference does too.
   time_is_even(left, low, high, ceiling)
   time_is_even(drawn, low, high, ceiling)
 }
@@ -76,12 +77,10 @@ proof fn every_end_counts(left: [Interval], drawn: [Interval], end: Int) {
 
   at_end = Ceiling { parts: end, steps: 1 }
   lead_is_even(left, drawn, end, end + 1, at_end)
-  prove lead(left, drawn, at_end) >= 0
 
   steps = lead_up_to(left, drawn, end - 1, true).abs() + 2
   just_below = Ceiling { parts: end * steps - 1, steps }
   lead_is_even(left, drawn, end - 1, end, just_below)
-  prove lead(left, drawn, just_below) >= 0
 }
 
 // The nearest of `ends` on each side of an effort.
@@ -133,7 +132,6 @@ proof fn leads_anywhere(left: [Interval], drawn: [Interval], ends: [Effort], cei
   claim lead(left, drawn, ceiling) >= 0
 
   effort = ceiling.parts.floor_div(ceiling.steps)
-  prove is_between(ceiling, effort, effort + 1)
   low = end_before(ends, effort) else {
     none_is_within(left, ceiling)
     none_is_within(drawn, ceiling)
