@@ -76,9 +76,36 @@ fn ends_of(intervals: [Interval]) -> List<Effort> {
 fn keeps_up(left: [Interval], drawn: [Interval], effort: Effort, is_inclusive: Bool) -> Bool {
   claim result == (lead_up_to(left, drawn, effort, is_inclusive) >= 0)
 
+  // Most recoveries have no ramp, and whole seconds are much quicker to add up than fractions.
+  if is_level(left) and is_level(drawn) {
+    return level_seconds(left, effort, is_inclusive) >= level_seconds(drawn, effort, is_inclusive)
+  }
+
   has = measure(left, effort, is_inclusive)
   needs = measure(drawn, effort, is_inclusive)
   has.numerator.mul(needs.denominator).compare(needs.numerator.mul(has.denominator)) >= 0
+}
+
+fn is_level(intervals: [Interval]) -> Bool {
+  intervals.all(interval => interval.from == interval.to)
+}
+
+// As `measure`, where there are no ramps.
+fn level_seconds(intervals: [Interval], effort: Effort, is_inclusive: Bool) -> Int {
+  proved require is_level(intervals)
+  claim result == time_up_to(intervals, effort, is_inclusive) and denominator(intervals) == 1
+
+  var total = 0
+  for at, interval in intervals {
+    invariant total == time_up_to(intervals[..at], effort, is_inclusive)
+    invariant denominator(intervals[..at]) == 1
+
+    if interval.from < effort or (is_inclusive and interval.from == effort) {
+      total += interval.seconds
+    }
+  }
+
+  total
 }
 
 // Seconds, exactly. Nothing can be rounded, or a ramp mightn't count as being as easy as itself.
