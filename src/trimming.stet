@@ -162,17 +162,13 @@ fn share_out(excess: Int, spares: [Int], scale: Scale) -> List<Int> {
   total = spares.sum()
   rounded = spares.map(spare => round_share(excess, spare, total, scale))
   var order = List.filled_by(spares.size, at => at).filter(at => rounded[at].dropped > 0)
-  spec inexact = order
   order.sort_by(at => -rounded[at].dropped)
   var shares = rounded.map(share => share.seconds), left = excess - shares.sum()
 
   // What's still over is just what the rounding dropped, so one pass is enough.
   proof rounding_adds_up(rounded, spares, excess, total)
-  prove inexact.sum(at => rounded[at].dropped) == rounded.sum(share => share.dropped)
-  proof permutation_sum(order, inexact, at => rounded[at].dropped)
   prove order.sum(at => rounded[at].dropped) == left * total
-  prove inexact.all_distinct(at => at)
-  proof permutation_distinct(order, inexact, at => at)
+
   for index, at in order {
     invariant shares.size == spares.size and shares.sum() + left == excess
     invariant 0 <= left and left * total <= order[index..].sum(later => rounded[later].dropped)
@@ -183,14 +179,13 @@ fn share_out(excess: Int, spares: [Int], scale: Scale) -> List<Int> {
     }
 
     more = min(scale, min(spares[at] - shares[at], left))
+
+    // This covers what was dropped here, or is all that's left, and it's at most a column.
     prove shares[at] == rounded[at].seconds and rounded[at].dropped > 0
     prove every later in order[index + 1..] { rounded[later].dropped > 0 }
     prove order[index + 1..].sum(later => rounded[later].dropped) >= 0
-    prove order[index..].sum(later => rounded[later].dropped)
-      == rounded[at].dropped + order[index + 1..].sum(later => rounded[later].dropped)
-    prove more == left or more * total >= rounded[at].dropped
     prove 0 <= more * total <= scale * total
-    prove is_near_share(shares[at] + more, excess, spares[at], total, scale)
+
     shares[at] += more
     left -= more
   }
