@@ -84,3 +84,22 @@ END
 [ "$(grep -c '0:30 drills skipped$' short.sky)" -eq 500 ]
 "$PROGRAM" steps short.sky > out
 diff expected out
+
+# 2,000 easy stretches share a cut. Half can spare one column and half two, so only the longer lose.
+awk 'BEGIN {
+  for (rep = 0; rep < 1000; rep++) {
+    top = top " ##"; bottom = bottom "###"; letters = letters "eee"
+  }
+  print " 60% |" top; print " 40% |" bottom; print "     +---------+"; print "     0         5:00"
+  print "      " letters; print "e = easy"
+}' > easy.sky
+
+cat > expected <<'END'
+Workout, 16:40:00
+  1000 reps of:
+    0:30 at 40% [easy]
+    0:30 at 60% [easy]
+END
+"$PROGRAM" fit easy.sky 16h40m > short.sky
+"$PROGRAM" steps short.sky > out
+diff expected out
