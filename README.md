@@ -83,8 +83,8 @@ So `7:30 mile` is accepted, and `7.30 mile` and `4:30 W` are refused.
 
 ## Fit a shorter slot
 
-`fit` trims the easy stretches, and removes rounds if that isn't enough. The easy stretches share the
-cut in proportion to what each can spare.
+`fit` trims the easy stretches, and removes rounds if that isn't enough. The easy stretches share
+the cut in proportion to what each can spare.
 
 ```
 $ skyline fit examples/sprints.sky 25m
@@ -113,8 +113,8 @@ h = "ride home" easy
 c = "cool-down" locked
 ```
 
-Each block keeps your letter, unless it no longer needs one. A block that needs a new letter gets one
-that you didn't use. The result is a skyline file too, so you can save it or pass it on:
+A block that still needs a letter keeps yours. One that needs a new letter gets one that you didn't
+use. The result is a skyline file too, so you can save it or pass it on:
 
 ```
 skyline fit examples/sprints.sky 25m | skyline steps - --clients examples/clients.txt --only Ben
@@ -282,7 +282,7 @@ baselines that were read. Reading them, and printing instructions and refusals, 
 ## What's only tested
 
 - Reading skylines, labels, slots and baselines. That includes which units go with a pace, and
-  which with a plain number.
+  which with a plain number, and refusing wide letters and ramps that are filled in with slashes.
 - That `steps` folds the session that it read.
 - Which intervals make up a ladder, and which of the recoveries beside a lost rung stay.
 - That names match in any letter case.

@@ -1,5 +1,8 @@
 # Reviews
 
+Each review describes the program as it was then. Bugs 1 to 4 have since been fixed, and a ramp
+that's filled in with slashes is now refused. The other points for the owner still stand.
+
 ## 2027-01-09, at 140e63c, after `--skip` was added
 
 One bug was found.
