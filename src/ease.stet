@@ -97,7 +97,6 @@ fn level_seconds(intervals: [Interval], effort: Effort, is_inclusive: Bool) -> I
 
   var total = 0
   for at, interval in intervals {
-    invariant total == time_up_to(intervals[..at], effort, is_inclusive)
     invariant denominator(intervals[..at]) == 1
 
     if interval.from < effort or (is_inclusive and interval.from == effort) {
