@@ -13,7 +13,7 @@ const hill = `
 const sprints: [u8] = embed "../examples/sprints.sky"
 const client_list: [u8] = embed "../examples/clients.txt"
 
-fn with_tool(scene: fn()) {
+pub fn with_tool(scene: fn()) {
   scenarios.run(
     main,
     autostart: false,
@@ -22,9 +22,9 @@ fn with_tool(scene: fn()) {
   )
 }
 
-fn printed(lines: Str) -> CommandResult { CommandResult { stdout: "{lines}\n" } }
+pub fn printed(lines: Str) -> CommandResult { CommandResult { stdout: "{lines}\n" } }
 
-fn refused(exit_code: u8, message: Str) -> CommandResult {
+pub fn refused(exit_code: u8, message: Str) -> CommandResult {
   CommandResult { exit_code, stderr: "skyline: {message}\n" }
 }
 
@@ -58,160 +58,6 @@ test "sprints are written as three sets of four" with scenarios {
       3:00 ramp from 55% to 25% - cool-down [locked]
     `)
   with_tool(() => { expect run_command("steps sprints") == expected })
-}
-
-test "each client gets a copy with their own targets" with scenarios {
-  expected = printed(`
-    Hill, 4:30, for Ana (100% is 250 W)
-      2:00 at 125 W
-      0:30 at 225 W
-      0:30 ramp from 225 W to 125 W
-      1:00 rest
-      0:30 at 125 W
-
-    Hill, 4:30, for Ben (100% is 4:30 /km)
-      2:00 at 9:00 /km
-      0:30 at 5:00 /km
-      0:30 ramp from 5:00 /km to 9:00 /km
-      1:00 rest
-      0:30 at 9:00 /km
-    `)
-  with_tool(() => {
-    expect run_command("steps hill -c -", input: "Ana: 250 W\nBen: 4:30 /km") == expected
-  })
-}
-
-test "a flat list has each client's own targets too" with scenarios {
-  with_tool(() => {
-    lines = run_command("steps hill -c clients --flat").stdout.lines().map(line => "{line}")
-    expect lines.filter(line => line.starts_with("  2:00"))
-      == ["  2:00  0:30 at 225 W", "  2:00  0:30 at 5:00 /km", "  2:00  0:30 at 151 bpm"]
-  })
-}
-
-type Amount = Int where 60 <= it <= 600
-type Sport = bike | treadmill | run
-data Athlete { sport: Sport, amount: Amount, max: Amount? }
-type Squad = List<Athlete> where 1 <= it.size <= 3
-
-// These work out what a client should read, and use nothing from the targets module.
-fn Athlete.number(self, amount: Int) -> Text {
-  match @sport {
-    :bike => "{amount}"
-    :treadmill => "{amount / 10}.{amount % 10}"
-    :run => "{amount / 60}:{amount % 60 / 10}{amount % 10}"
-  }
-}
-
-fn Athlete.unit(self) -> Str {
-  match @sport {
-    :bike => "W"
-    :treadmill => "km/h"
-    :run => "/km"
-  }
-}
-
-fn Athlete.baseline(self) -> Text { "{@number(@amount)} {@unit()}" }
-
-fn Athlete.target(self, percent: Int) -> Text {
-  exact = if @sport is :run {
-    F64(@amount * 100) / F64(percent)
-  } else {
-    F64(@amount * percent) / 100.0
-  }
-
-  nearest = exact.round().to_int() else panic("a target is small")
-  if @max is some(most) and if @sport is :run { nearest < most } else { nearest > most } {
-    return "{@number(most)} {@unit()} max"
-  }
-
-  "{@number(nearest)} {@unit()}"
-}
-
-// Turns the coach's copy into this client's.
-fn Athlete.own_copy(self, name: Str, coach_copy: Str) -> Text {
-  (heading, some(body)) = coach_copy.cut('\n') else panic("a copy has a heading")
-  words = body.replace("\n", " \n").split(' ').map(word => {
-    if word.strip_suffix("%")?.to_int() is some(percent) { @target(percent) } else { "{word}" }
-  })
-
-  "{heading}, for {name} (100% is {@baseline()})\n{words.join(" ").replace(" \n", "\n")}"
-}
-
-test "every copy is the coach's, with that client's own targets" (squad: Squad, parts: Parts)
-    with scenarios {
-  var list = ""
-  for at, athlete in squad {
-    limit = if athlete.max is some(most) { ", max {athlete.number(most)}" } else { "" }
-    list += "C{at}: {athlete.baseline()}{limit}\n"
-  }
-
-  skyline = drawing.draw(samples.session("w{samples.spell(parts)}"))
-  with_tool(() => {
-    write_file("skyline", skyline)
-    for command in ["steps skyline", "steps skyline --flat"] {
-      coach_copy = run_command(command).stdout
-      copies = List.filled_by(squad.size, at => squad[at].own_copy("C{at}", coach_copy))
-      expect run_command("{command} -c -", input: list)
-        == CommandResult { stdout: copies.join("\n") }
-      for at, own in copies {
-        expect run_command("{command} -c - --only C{at}", input: list)
-          == CommandResult { stdout: own }
-      }
-    }
-  })
-}
-
-test "a pace that would go backward is refused, and nobody's copy is written" with scenarios {
-  hint = "expected a line such as 'Ana: 250 W', or a pace as m:ss, as in 'Ben: 4:30 /km, max 3:10'"
-    + ". A plain number needs a rate such as km/h, or one of these units: W, watt, watts, hp, bpm, "
-    + "rpm, spm, kph, kmh, mph, kg, lb, lbs, reps, steps, cal, kcal, METs, RPE, level, %, °"
-  with_tool(() => {
-    expect run_command("steps hill -c -", input: "Ana: 250 W\nA: 95 secs/100m")
-      == refused(2, "-:2: {hint}")
-    expect run_command("steps hill -c -", input: "A: 1:35 /100m").stdout
-      .contains("2:00 at 3:10 /100m")
-  })
-}
-
-test "a runner is never told to sprint slower than they jog" with scenarios {
-  baseline = each("7.30 mile", "4.5 km", "95 Sekunden")
-  with_tool(() => {
-    found = run_command("steps sprints -c -", input: "Ana: 250 W\nBen: {baseline}\n")
-    expect found.exit_code == 2 and found.stdout == ""
-    expect found.stderr.starts_with("skyline: -:2: ") and found.stderr.contains("m:ss")
-  })
-}
-
-test "a pace may have any other word, and a listed unit any case" with scenarios {
-  short = "title: Short\n150% |    ##\n 40% |########\n     +---------+\n     0         5:00\n"
-  expected = printed(`
-    Short, 4:00, for Ben (100% is 7:30 mile)
-      2:00 at 18:45 mile
-      1:00 at 5:00 mile
-      1:00 at 18:45 mile
-
-    Short, 4:00, for Dee (100% is 12.0 Level)
-      2:00 at 4.8 Level
-      1:00 at 18.0 Level
-      1:00 at 4.8 Level
-    `)
-  with_tool(() => {
-    write_file("short", short)
-    expect run_command("steps short -c -", input: "Ben: 7:30 mile\nDee: 12 Level\n") == expected
-  })
-}
-
-test "one client can be picked" with scenarios {
-  with_tool(() => {
-    written = run_command("steps sprints --clients clients --only chloé").stdout
-    expect written.contains("0:20 at 188 bpm max - sprint") and not written.contains("Ana")
-    expect run_command("steps hill -c clients --only Ana --flat").stdout
-      .contains("2:00  0:30 at 225 W")
-    expect run_command("steps hill -c clients --only Dee")
-      == refused(2, "clients: no client is called Dee")
-    expect run_command("steps hill --only Ana").exit_code == 2
-  })
 }
 
 test "a shortened skyline says what changed, and can be read as steps" with scenarios {
