@@ -36,6 +36,10 @@ test "beside other hard work, a recovery stays unless what's left is as long and
   expect remaining("1r2r3S", [2]) == "1r2rS"
 }
 
+test "a ramped recovery is only needed if what's left isn't as long and as easy" {
+  expect remaining("1f2f3qbS", [2]) == "1f2qbS" and remaining("1f2f3eS", [2]) == "1f2feS"
+}
+
 test "of two ladders that face each other, only the recoveries that are needed stay" {
   expect remaining("1r2r3z4r2r1", [2, 2]) == "1r2rz2r1"
   expect remaining("1r2r3z4q2r1", [2, 2]) == "1r2zq2r1"

@@ -34,6 +34,41 @@ test "a shortened skyline says what changed, and can be read as steps" with scen
   })
 }
 
+test "reps go from every set, and a ride home is trimmed by the rest" with scenarios {
+  skyline = `
+    title: Two sets
+
+    120% |   # # # #   # # # #
+     60% |#### # # #   # # # #####
+     50% |#### # # ##### # # #####
+     40% |########################
+         +---------+---------+---------+
+         0         10:00     20:00     30:00
+          www                 hhhh
+
+    w = "warm-up" locked
+    h = "ride home" easy min 2m
+    `
+  expected = printed(`
+    // Shortened from 24:00 to 19:00, to fit in 19:00. In the original:
+    //   at 3:00, 4 reps cut to 3 each time
+    //   at 20:00, 4:00 ride home trimmed to 3:00
+    title: Two sets
+
+    120% |   # # #   # # #
+     60% |#### # #   # # ####
+     50% |#### # ##### # ####
+     40% |###################
+         +---------+---------+
+         0         10:00     20:00
+          www             hhh
+
+    w = "warm-up" locked
+    h = "ride home" easy min 2:00
+    `)
+  with_tool(() => { expect run_command("fit - 19m", input: skyline) == expected })
+}
+
 test "a slot that's long enough, too short or not a time" with scenarios {
   with_tool(() => {
     same = run_command("fit sprints 1h").stdout

@@ -187,6 +187,62 @@ test "a level recovery doesn't take the place of a ramp that goes lower" with sc
   })
 }
 
+test "a ramped recovery goes with its rung if what's left is as long and as easy" with scenarios {
+  skyline = `
+    150% |            #
+    110% |#  ##  ###  #
+     70% |#\ ##\ ###  #
+     45% |##\###\###  #
+     20% |#############
+         +---------+
+         0         10:00
+    `
+  expected = printed(`
+    // Shortened from 13:00 to 8:00, to fit in 10:00. In the original:
+    //   at 0:00, 3 rungs cut to 2
+    title: Workout
+
+    150% |       #
+    110% |#  ##  #
+     70% |#\ ##  #
+     45% |##\##  #
+     20% |########
+         +---------+
+         0         10:00
+    `)
+  with_tool(() => {
+    expect run_command("fit - 10m --ladders", input: skyline) == expected
+  })
+}
+
+test "a pyramid with a lock loses half of its top if nothing else meets the slot" with scenarios {
+  skyline = `
+    110% |# ### ### ##
+     40% |############
+         +---------+---------+
+         0         10:00     20:00
+          o
+
+    o = "opener" locked
+    `
+  expected = printed(`
+    // Shortened from 12:00 to 8:00, to fit in 8:00. In the original:
+    //   at 2:00, 2 reps cut to 1
+    title: Workout
+
+    110% |# ### ##
+     40% |########
+         +---------+
+         0         10:00
+          o
+
+    o = "opener" locked
+    `)
+  with_tool(() => {
+    expect run_command("fit - 8m --ladders", input: skyline) == expected
+  })
+}
+
 test "a refusal's time allows for rungs, but not those of a locked ladder" with scenarios {
   skyline = `
     title: Test, then a pyramid

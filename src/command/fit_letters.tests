@@ -64,6 +64,70 @@ test "two letters that mean the same stay with their own blocks" with scenarios 
   with_tool(() => { expect run_command("fit - 12m", input: skyline) == expected })
 }
 
+test "of two stretches that are trimmed to need different labels, the first keeps the letter"
+    with scenarios {
+  skyline = `
+    110% |    ###
+     50% |###########
+         +---------+---------+
+         0         10:00     20:00
+          eeee   eeee
+
+    e = "spin" easy
+    `
+  expected = printed(`
+    // Shortened from 11:00 to 9:30, to fit in 9:30. In the original:
+    //   at 0:00, 4:00 spin trimmed to 3:00
+    //   at 7:00, 4:00 spin trimmed to 3:30
+    title: Workout
+
+    110% |   ###
+     50% |#########
+         +---------+
+         0         10:00
+          eee   sss
+
+    e = "spin" easy
+    s = "spin" 3:30 easy
+    `)
+  with_tool(() => { expect run_command("fit - 9:30", input: skyline) == expected })
+}
+
+test "equal ramps that meet once others are skipped take turns with two new letters"
+    with scenarios {
+  skyline = `
+    110% |       ###
+     70% |/ / /  ###
+     55% |/ / /  ###
+     40% |##########
+         +---------+
+         0         10:00
+           a a
+
+    a = "walk"
+    `
+  expected = printed(`
+    // Shortened from 10:00 to 8:00, to fit in 1:00:00. In the original:
+    //   at 1:00, 1:00 walk skipped
+    //   at 3:00, 1:00 walk skipped
+    title: Workout
+
+    110% |     ###
+     70% |///  ###
+     55% |///  ###
+     40% |########
+         +---------+
+         0         10:00
+          bcb
+
+    b = 1:00
+    c = 1:00
+    `)
+  with_tool(() => {
+    expect run_command("fit - 1h --skip walk", input: skyline) == expected
+  })
+}
+
 test "a block that's drawn with a letter has its own, or else one that the coach didn't use" (
   patches: Patches,
   rounds: samples.Sets,

@@ -180,6 +180,26 @@ test "a name that can't be skipped is a mistake, whatever the slot" with scenari
   })
 }
 
+test "a name is refused if one stretch that has it is a recovery, though another could go"
+    with scenarios {
+  skyline = `
+    110% |###  ###
+     50% |############
+         +---------+---------+
+         0         10:00     20:00
+             jj   jjjj
+
+    j = "jog" easy
+    `
+  expected = refused(
+    2,
+    "can't skip 'jog': a recovery between hard intervals has that name, and has to stay whole",
+  )
+  with_tool(() => {
+    expect run_command("fit - 1h --skip jog", input: skyline) == expected
+  })
+}
+
 test "a drawing's own hard level keeps a recovery from being skipped" with scenarios {
   message =
     "can't skip 'float': a recovery between hard intervals has that name, and has to stay whole"

@@ -70,6 +70,23 @@ test "a ramp that bends is refused at the column of its bend" with scenarios {
   })
 }
 
+test "a ramp that bends is reported before an earlier label's minutes" with scenarios {
+  skyline = `
+    150% |              /
+    100% |##            /
+     55% |##  //////////#
+     40% |###############
+         +---------+---------+
+         0         10:00     20:00
+          rr
+
+    r = 400m
+    `
+  expected =
+    refused(2, "-:5:21: this ramp bends, so straighten it, or give each part its own letter")
+  with_tool(() => { expect run_command("steps -", input: skyline) == expected })
+}
+
 test "a ramp that's filled in with slashes is refused" with scenarios {
   skyline = `
      80% |    /###

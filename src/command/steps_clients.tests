@@ -46,6 +46,36 @@ test "one client can be picked" with scenarios {
   })
 }
 
+test "a picked client's flat list has their ramps, their max and rests" with scenarios {
+  skyline = `
+    title: Hills
+
+    120% |     #  #
+     90% |     #  #  ###
+     70% |/////#  #  ###
+     50% |#########  ###
+         +---------+---------+
+         0         10:00     20:00
+          wwwwws  s
+
+    w = "warm-up" locked
+    s = "hill" 45s
+    `
+  expected = printed(`
+    Hills, 13:30, for Chloé (100% is 168 bpm)
+       0:00  5:00 ramp from 84 bpm to 118 bpm - warm-up [locked]
+       5:00  0:45 at 188 bpm max - hill
+       5:45  2:00 at 84 bpm
+       7:45  0:45 at 188 bpm max - hill
+       8:30  2:00 rest
+      10:30  3:00 at 151 bpm
+    `)
+  with_tool(() => {
+    write_file("c.txt", "Ana: 250 W\nChloé: 168 bpm, max 188\n")
+    expect run_command("steps - --flat --clients c.txt --only chloé", input: skyline) == expected
+  })
+}
+
 test "every copy is the coach's, with that client's own targets" (squad: Squad, parts: Parts)
     with scenarios {
   var list = ""
