@@ -7,6 +7,28 @@ fn fitted(letters: Str, slot: Length, with_ladders: Bool = false) -> Text {
   samples.letters(fit(samples.session(letters), slot, with_ladders).intervals)
 }
 
+// Fits a session to the slot, or else to the time that the refusal offers, and returns which. The
+// skyline that the coach gets has to read back as the result, fit, and have every locked interval.
+fn fit_unharmed(
+  session: Workout,
+  asked: Length,
+  with_ladders: Bool = false,
+  names_to_skip: [Text] = [],
+) -> (Fitted, Length) {
+  var slot = asked
+  short = fit(session, slot, with_ladders, names_to_skip) catch DoesNotFit { shortest } {
+    expect shortest > slot
+    slot = shortest
+    fit(session, slot, with_ladders, names_to_skip)
+  }
+
+  found = reading.read_workout(drawing.draw(session.keeping(short.kept))).intervals
+  expect found == short.intervals and 0 < total_seconds(found) <= slot
+  expect found.filter(it => it.role is :locked)
+    == session.intervals.filter(it => it.role is :locked)
+  (short, slot)
+}
+
 test "easy stretches are trimmed before any round goes" {
   expect fitted("weSrSrSfw", 9999) == "weSrSrSfw"
   expect fitted("weSrSrSfw", 1310) == "weSrSrSfw"
@@ -44,20 +66,12 @@ test "changes are listed by their times in the drawing" {
   ]
 }
 
-// This looks only at the skyline that the coach gets, and uses nothing from the safety module.
+// This uses nothing from the safety module.
 test "the new skyline fits, and does no harm" (parts: Parts, percent: Percent) {
   session = samples.session("e{samples.spell(parts)}f")
   drawn = session.intervals
-  var slot: Length = total_seconds(drawn) * percent / 100
-  short = fit(session, slot) catch DoesNotFit { shortest } {
-    expect shortest > slot
-    slot = shortest
-    fit(session, slot)
-  }
-
-  found = reading.read_workout(drawing.draw(session.keeping(short.kept))).intervals
-  expect found == short.intervals and total_seconds(found) <= slot
-  expect found.filter(it => it.role is :locked) == drawn.filter(it => it.role is :locked)
+  (short, slot) = fit_unharmed(session, total_seconds(drawn) * percent / 100)
+  found = short.intervals
   for recovery in recoveries(found, 80) { expect recoveries(drawn, 80).has(recovery) }
   for interval in found {
     if interval.role is :easy(minimum) { expect interval.seconds >= minimum }
@@ -100,18 +114,8 @@ test "a skyline with ladders fits, and does no harm" (
 ) {
   hard_from = level.hard_from
   session = Workout { ..samples.session("e{samples.spell_pieces(pieces)}f"), hard_from }
-  drawn = session.intervals
-  var slot: Length = total_seconds(drawn) * percent / 100
-  short = fit(session, slot, true) catch DoesNotFit { shortest } {
-    expect shortest > slot
-    slot = shortest
-    fit(session, slot, true)
-  }
-
-  found = reading.read_workout(drawing.draw(session.keeping(short.kept))).intervals
-  expect found == short.intervals and total_seconds(found) <= slot
-  expect found.filter(it => it.role is :locked) == drawn.filter(it => it.role is :locked)
-  expect_recoveries(drawn, short, hard_from)
+  (short, _) = fit_unharmed(session, total_seconds(session.intervals) * percent / 100, true)
+  expect_recoveries(session.intervals, short, hard_from)
 }
 
 test "what's left between hard intervals is as easy as what was drawn, whatever the ramps" (
@@ -128,10 +132,7 @@ test "what's left between hard intervals is as easy as what was drawn, whatever 
 
   drawn += after.map(rest => rest.interval()) + samples.intervals("U")
   session = Workout { ..samples.session(""), intervals: drawn }
-  short = fit(session, total_seconds(drawn) * percent / 100, true) catch DoesNotFit { shortest } {
-    fit(session, shortest, true)
-  }
-
+  (short, _) = fit_unharmed(session, total_seconds(drawn) * percent / 100, true)
   expect_recoveries(drawn, short, 80)
 }
 
@@ -223,17 +224,10 @@ test "a skyline with stretches skipped fits, and does no harm" (
 
   expect without_drills(letters, total_seconds(left), with_ladders).intervals == left
 
-  var slot: Length = max(total_seconds(left) * percent / 100, 1)
-  short = without_drills(letters, slot, with_ladders) catch DoesNotFit { shortest } {
-    expect shortest > slot
-    slot = shortest
-    without_drills(letters, slot, with_ladders)
-  }
-
-  found = reading.read_workout(drawing.draw(session.keeping(short.kept))).intervals
-  expect found == short.intervals and 0 < total_seconds(found) <= slot
+  slot = max(total_seconds(left) * percent / 100, 1)
+  (short, _) = fit_unharmed(session, slot, with_ladders, ["drills"])
+  found = short.intervals
   expect found.all(interval => interval.name is not "drills" | "Drills")
-  expect found.filter(it => it.role is :locked) == drawn.filter(it => it.role is :locked)
   expect short.changes.count(change => change.ends_with("skipped")) == drawn.size - left.size
   if not with_ladders {
     for recovery in recoveries(found, 80) { expect recoveries(drawn, 80).has(recovery) }
