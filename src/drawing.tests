@@ -104,11 +104,12 @@ test "repeating workouts read back" (parts: Parts) {
 }
 
 // With few efforts and times, neighbors are often alike.
-type Level = Int where 0 <= it <= 3
-type Length = Int where 1 <= it <= 9
-data Sketch { length: Length, from: Level, to: Level, is_named: Bool, role: Level }
+type Height = Int where 0 <= it <= 3
+type RoleIndex = Int where 0 <= it <= 3
+type FewSeconds = Int where 1 <= it <= 9
+data Sketch { length: FewSeconds, from: Height, to: Height, is_named: Bool, role: RoleIndex }
 
-test "any intervals read back" (sketches: List<Sketch>, scale: Length) {
+test "any intervals read back" (sketches: List<Sketch>, scale: FewSeconds) {
   if sketches.is_empty() { return }
 
   roles: List<Role> = [:ordinary, :locked, :easy(0), :easy(1)]

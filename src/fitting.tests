@@ -1,6 +1,6 @@
 import ./drawing
 import ./reading
-import ./samples { Level, Pairs, Parts, Percent, Pieces, Rest, Rests, recoveries }
+import ./samples { HardLevel, Pairs, Parts, Percent, Pieces, Rest, Rests, recoveries }
 import ./skipping { CannotSkip }
 
 fn fitted(letters: Str, slot: Length, with_ladders: Bool = false) -> Text {
@@ -110,7 +110,7 @@ fn expect_recoveries(drawn: [Interval], short: Fitted, hard_from: Effort) {
 test "a skyline with ladders fits, and does no harm" (
   pieces: Pieces,
   percent: Percent,
-  level: Level,
+  level: HardLevel,
 ) {
   hard_from = level.hard_from
   session = Workout { ..samples.session("e{samples.spell_pieces(pieces)}f"), hard_from }

@@ -1,4 +1,4 @@
-import ./samples { Level, Parts, Pieces }
+import ./samples { HardLevel, Parts, Pieces }
 
 // Follows the written lines as a client would, and returns the intervals that they do.
 fn follow(lines: [Str]) -> List<Text> {
@@ -74,7 +74,10 @@ table line_for(letter: Char) -> Str {
   else => "no such letter"
 }
 
-test "following the written repeats gives every interval, in order" (parts: Parts, level: Level) {
+test "following the written repeats gives every interval, in order" (
+  parts: Parts,
+  level: HardLevel,
+) {
   letters = samples.spell(parts)
   written = outline(repeats.fold(samples.intervals(letters), level.hard_from), none, "")
   expect follow(written.lines()) == letters.char_list().map(letter => "{line_for(letter)}")
@@ -108,10 +111,13 @@ test "rounds are called reps, sets and blocks" {
 }
 
 fn with_ladders(drawn: [Interval], hard_from: Effort = 80) -> Text {
-  outline(repeats.find_ladders(repeats.fold(drawn, hard_from), hard_from), none, "")
+  outline(samples.with_ladders(drawn, hard_from), none, "")
 }
 
-test "following the written ladders gives every interval, in order" (pieces: Pieces, level: Level) {
+test "following the written ladders gives every interval, in order" (
+  pieces: Pieces,
+  level: HardLevel,
+) {
   letters = samples.spell_pieces(pieces)
   written = with_ladders(samples.intervals(letters), level.hard_from)
   expect follow(written.lines()) == letters.char_list().map(letter => "{line_for(letter)}")

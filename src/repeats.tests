@@ -76,9 +76,7 @@ test "every short workout folds into the fewest lines" {
   expect folded(letters).bytes.count(byte => byte.is_letter()) == fewest_lines(letters)
 }
 
-fn with_ladders(letters: Str) -> Text {
-  formula(find_ladders(fold(samples.intervals(letters), 80), 80))
-}
+fn with_ladders(letters: Str) -> Text { formula(samples.with_ladders(samples.intervals(letters))) }
 
 test "ladders are taken from the left, each as long as it can be" {
   expect with_ladders("wr1r2r3r4re") == "wr[1r2r3r4]re"

@@ -3,7 +3,7 @@ import ./samples
 // Returns the letters that remain, given how many rounds or rungs each repeat and ladder keeps.
 fn remaining(letters: Str, counts: [repeats.Rounds]) -> Text {
   drawn = samples.intervals(letters)
-  steps = repeats.find_ladders(repeats.fold(drawn, 80), 80)
+  steps = samples.with_ladders(drawn)
   kept =
     remove(drawn, steps, 80, counts.map(count => Choice { rounds: count, keeps_first: true })).kept
   samples.letters(

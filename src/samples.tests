@@ -1,4 +1,5 @@
 // Small workouts for tests, written with one letter for each interval. Capitals are hard.
+import ./repeats { Step }
 import ./units { Effort }
 import ./workout { Interval, Workout }
 
@@ -58,6 +59,11 @@ pub fn session(letters: Str) -> Workout {
   }
 }
 
+// Folds the intervals, and then finds the ladders in what's left.
+pub fn with_ladders(drawn: [Interval], hard_from: Effort = 80) -> List<Step> {
+  repeats.find_ladders(repeats.fold(drawn, hard_from), hard_from)
+}
+
 // Lists each stretch from one hard interval through the next.
 pub fn recoveries(found: [Interval], hard_from: Int) -> List<[Interval]> {
   hard = List
@@ -69,13 +75,13 @@ pub fn recoveries(found: [Interval], hard_from: Int) -> List<[Interval]> {
 pub type Percent = Int where 1 <= it <= 100
 
 // These are on both sides of the default, and at or just above the efforts of m, T and S.
-pub table Level | hard_from: Effort {
-  at_m          | 70
-  above_m       | 71
-  usual         | 80
-  at_t          | 100
-  above_t       | 101
-  above_s       | 151
+pub table HardLevel | hard_from: Effort {
+  at_m              | 70
+  above_m           | 71
+  usual             | 80
+  at_t              | 100
+  above_t           | 101
+  above_s           | 151
 }
 
 // Random intervals seldom repeat, so generated tests build their workouts from these.

@@ -1,8 +1,7 @@
 import ./samples
 
 fn fold(drawn: [Interval], with_ladders: Bool) -> List<Step> {
-  steps = repeats.fold(drawn, 80)
-  if with_ladders { repeats.find_ladders(steps, 80) } else { steps }
+  if with_ladders { samples.with_ladders(drawn) } else { repeats.fold(drawn, 80) }
 }
 
 fn no_skips(drawn: [Interval]) -> List<Bool> { drawn.map(_ => false) }

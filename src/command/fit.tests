@@ -3,7 +3,7 @@ import server/scenarios { run_command }
 import ../drawing
 import ../main { printed, refit, refused, tempo, with_tool }
 import ../reading
-import ../samples { Level, Parts, Percent, recoveries }
+import ../samples { HardLevel, Parts, Percent, recoveries }
 import ../workout
 
 test "a shortened skyline says what changed, and can be read as steps" with scenarios {
@@ -171,7 +171,7 @@ test "a drawing's own hard level protects its recoveries, in a second fit too" w
 
 test "fitting a skyline twice does no harm, at any hard level" (
   parts: Parts,
-  level: Level,
+  level: HardLevel,
   percents: [Percent; 2],
 ) with scenarios {
   session = samples.session("e{samples.spell(parts)}f")
