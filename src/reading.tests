@@ -260,7 +260,7 @@ test "letters that change partway along a row of slashes are refused" {
   expect read_workout(divided) fails Mistake { line: some(5), column: some(12), .. }
 }
 
-test "they're accepted once both say their efforts" {
+test "letters may change partway along a row of slashes if both say their efforts" {
   half = divided.replace("locked", "locked 40%-58%")
   expect read_workout(each(half, divided.replace("easy", "easy 58%-70%"))) fails Mistake { .. }
   expect read_workout(half.replace("easy", "easy 58%-70%")).intervals == [

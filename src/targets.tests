@@ -73,7 +73,7 @@ test "a speed, a rate or a load rises with the effort" {
   expect parse_baseline("4:30 {unit}") is none
 }
 
-test "so does a listed word, but no other" {
+test "a listed word rises with the effort, but no other word does" {
   unit = each("kg", "level", "steps", "METs", "hp", "%", "°", "watt")
   expect target_text("12 {unit}", 150) == "18.0 {unit}"
   expect parse_baseline("12 Вт") is none

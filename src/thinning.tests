@@ -19,6 +19,52 @@ fn thinned(letters: Str, slot: Int, with_ladders: Bool = false) -> Text {
   remaining
 }
 
+// Returns the least time that any safe choice of rounds leaves, by trying them all.
+fn least_possible(drawn: [Interval], steps: [Step], sites: [Site], chosen: [Choice]) -> Int? {
+  site = sites.get(chosen.size) else {
+    cut = rungs.remove(drawn, steps, 80, chosen)
+    if not safety.check(drawn, cut.kept, cut.lost_rungs, 80) { return none }
+    return trimming.shortest(drawn, cut.kept, 80)
+  }
+
+  var totals = List<Int>()
+  for count in site.fewest..=site.rounds {
+    for keeps_first in [true, false] {
+      if least_possible(drawn, steps, sites, chosen + [Choice { rounds: count, keeps_first }])
+          is some(total) {
+        totals.push(total)
+      }
+    }
+  }
+
+  totals.min()
+}
+
+fn expect_least_possible(letters: Str, with_ladders: Bool = false) {
+  drawn = samples.intervals(letters)
+  steps = fold(drawn, with_ladders)
+  sites = find_sites(drawn, steps, 80)
+  kept = thin(drawn, steps, 80, sites, no_skips(drawn), 0).cut.kept
+  expect least_possible(drawn, steps, sites, []) == trimming.shortest(drawn, kept, 80)
+}
+
+fn expect_no_needless_cut(drawn: [Interval], steps: [Step], slots: [Int]) {
+  sites = find_sites(drawn, steps, 80)
+  for slot in slots {
+    chosen = thin(drawn, steps, 80, sites, no_skips(drawn), slot).choices
+    for fuller in 0..sites.size {
+      if chosen[fuller].rounds == sites[fuller].rounds { continue }
+
+      // Every safe version with more rounds in this repeat, and no fewer in any other, is too long.
+      at_least = List.filled_by(sites.size, at => {
+        Site { ..sites[at], fewest: chosen[at].rounds + if at == fuller { 1 } else { 0 } }
+      })
+
+      if least_possible(drawn, steps, at_least, []) is some(total) { expect total > slot }
+    }
+  }
+}
+
 test "sets stay alike, and lose no more than the slot needs" {
   sets = "SrSrSrSbSrSrSrSbSrSrSrS"
   expect thinned(sets, 1260) == sets
@@ -62,39 +108,18 @@ test "a set keeps the reps that there's room for, between other hard work" {
   expect thinned("TrSrSrSrSbSrSrSrSrU", 689) == "TrSrSrSrU"
 }
 
-// Returns the least time that any safe choice of rounds leaves, by trying them all.
-fn least_possible(drawn: [Interval], steps: [Step], sites: [Site], chosen: [Choice]) -> Int? {
-  site = sites.get(chosen.size) else {
-    cut = rungs.remove(drawn, steps, 80, chosen)
-    if not safety.check(drawn, cut.kept, cut.lost_rungs, 80) { return none }
-    return trimming.shortest(drawn, cut.kept, 80)
-  }
-
-  var totals = List<Int>()
-  for count in site.fewest..=site.rounds {
-    for keeps_first in [true, false] {
-      if least_possible(drawn, steps, sites, chosen + [Choice { rounds: count, keeps_first }])
-          is some(total) {
-        totals.push(total)
-      }
-    }
-  }
-
-  totals.min()
-}
-
-fn expect_least_possible(letters: Str, with_ladders: Bool = false) {
-  drawn = samples.intervals(letters)
-  steps = fold(drawn, with_ladders)
-  sites = find_sites(drawn, steps, 80)
-  kept = thin(drawn, steps, 80, sites, no_skips(drawn), 0).cut.kept
-  expect least_possible(drawn, steps, sites, []) == trimming.shortest(drawn, kept, 80)
-}
-
 test "one block of sets gets as short as any safe choice of rounds could make it" {
   set = List.filled(each(2, 3), "S").join(each("", "r", "m", "b"))
   block = List.filled(each(1, 2, 3), set).join(each("r", "m", "b"))
   expect_least_possible("{each("e", "T", "Tr", "Tb")}{block}{each("e", "U", "rU", "mU", "bU")}")
+}
+
+// This isn't promised for every session, as the search doesn't try every combination of cuts.
+test "two blocks of sets get as short as any safe choice of rounds could make them" {
+  set = "S{each("", "r", "m")}S"
+  first = List.filled(each(2, 3), set).join(each("r", "m", "b"))
+  second = List.filled(2, each("SrS", "TzT", "T")).join(each("r", "b"))
+  expect_least_possible("{first}{each("r", "m", "b")}{second}")
 }
 
 test "no round goes from a block of sets if there's room to keep it" {
@@ -104,32 +129,6 @@ test "no round goes from a block of sets if there's room to keep it" {
   expect_no_needless_cut(drawn, repeats.fold(drawn, 80), List.filled_by(12, at => 300 + at * 100))
 }
 
-fn expect_no_needless_cut(drawn: [Interval], steps: [Step], slots: [Int]) {
-  sites = find_sites(drawn, steps, 80)
-  for slot in slots {
-    chosen = thin(drawn, steps, 80, sites, no_skips(drawn), slot).choices
-    for fuller in 0..sites.size {
-      if chosen[fuller].rounds == sites[fuller].rounds { continue }
-
-      // Every safe version with more rounds in this repeat, and no fewer in any other, is too long.
-      at_least = List.filled_by(sites.size, at => {
-        Site { ..sites[at], fewest: chosen[at].rounds + if at == fuller { 1 } else { 0 } }
-      })
-
-      if least_possible(drawn, steps, at_least, []) is some(total) { expect total > slot }
-    }
-  }
-}
-
-// This isn't promised for every session, as the search doesn't try every combination of cuts.
-test "so do two blocks" {
-  set = "S{each("", "r", "m")}S"
-  first = List.filled(each(2, 3), set).join(each("r", "m", "b"))
-  second = List.filled(2, each("SrS", "TzT", "T")).join(each("r", "b"))
-  expect_least_possible("{first}{each("r", "m", "b")}{second}")
-}
-
-// Each of these was once refused a slot that a safe version could meet.
 test "blocks and sets can go together while the reps inside them stay" {
   expect thinned("SSbSSbSSzSbSSbSSmSz", 1) == "SSbSSmSz"
   expect_least_possible(
