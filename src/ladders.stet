@@ -24,9 +24,10 @@ pub fn Ladder.is_pyramid(self) -> Bool {
   is_bigger(@intervals[2], @intervals[0]) and is_bigger(@intervals[last - 2], @intervals[last])
 }
 
-pub fn is_bigger(rung: Interval, other: Interval) -> Bool {
-  rung.seconds > other.seconds or (rung.seconds == other.seconds and rung.from > other.from)
-}
+// A rung is bigger if it's longer, or as long and harder.
+pub fn rung_size(rung: Interval) -> (Int, Int) { (rung.seconds, rung.from) }
+
+fn is_bigger(rung: Interval, other: Interval) -> Bool { rung_size(rung) > rung_size(other) }
 
 // Whether some intervals are a ladder, could become one with more after them, or never could.
 pub type Verdict = complete | unfinished | ruled_out

@@ -218,6 +218,4 @@ fn ladder_fates(ladder: Ladder, remaining: Int) -> List<Fate> {
 }
 
 // Rungs go from the highest rank down: the biggest first, and of two equals, the later.
-fn rank(ladder: [Interval], at: Size) -> (Int, Int, Int) {
-  (ladder[at].seconds, ladder[at].from, at)
-}
+fn rank(ladder: [Interval], at: Size) -> ((Int, Int), Int) { (ladders.rung_size(ladder[at]), at) }
