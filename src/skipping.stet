@@ -2,6 +2,7 @@
 part proofs/skipping
 
 import unicode
+import ./hard_work
 import ./remains { all_seconds, shortened }
 import ./safety { are_hard_neighbors, is_safe }
 import ./units { Effort }
@@ -52,8 +53,7 @@ pub fn choose(drawn: [Interval], hard_from: Effort, names: [Text]) -> List<Bool>
   claim if succeeds { result == drawn.map(interval => is_named(interval, names)) }
 
   keys = drawn.map(interval => unicode.name_key(interval.name))
-  work_start = drawn.find_where(interval => interval.is_hard(hard_from)) else drawn.size
-  work_end = drawn.find_last_where(interval => interval.is_hard(hard_from)) else 0
+  work = hard_work.find(drawn, remains.whole(drawn), hard_from)
   var skipped = List.filled(drawn.size, false), distinct = List<Text>()
   for index, name in names {
     key = unicode.name_key(name)
@@ -69,7 +69,7 @@ pub fn choose(drawn: [Interval], hard_from: Effort, names: [Text]) -> List<Bool>
       }
 
       if keys[at] != key { continue }
-      if must_stay(interval, hard_from, work_start < at < work_end) is some(reason) {
+      if must_stay(interval, hard_from, work.has(at)) is some(reason) {
         fail CannotSkip { names: [name], reason }
       }
 

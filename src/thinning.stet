@@ -1,5 +1,6 @@
 // Chooses which rounds to remove from repeats, and how many rungs from ladders. As in the safety
 // module, `kept` has the seconds that remain of each drawn interval.
+import ./hard_work
 import ./remains
 import ./repeats { Rounds, Step, unfolded }
 import ./rounds { Choice }
@@ -34,11 +35,12 @@ pub spec fn is_safe_cut(drawn: [Interval], steps: [Step], hard_from: Effort, cut
 // Lists the repeats and ladders, each before those inside it. A repeat with nothing hard in it is a
 // recovery if it comes between hard intervals, so it keeps all of its rounds.
 pub fn find_sites(drawn: [Interval], steps: [Step], hard_from: Effort) -> List<Site> {
-  is_hard = drawn.map(interval => interval.is_hard(hard_from))
+  work = hard_work.find(drawn, remains.whole(drawn), hard_from)
   var sites = all_sites(steps, [0])
   for edit site in sites {
-    is_recovery = not is_hard[site.starts[0]..site.starts[0] + site.body].has(true)
-      and site.starts.any(start => is_hard[..start].has(true) and is_hard[start..].has(true))
+    body = drawn[site.starts[0]..site.starts[0] + site.body]
+    is_recovery = not body.any(interval => interval.is_hard(hard_from))
+      and site.starts.any(start => work.has(start))
     if is_recovery { site.fewest = site.rounds }
   }
 

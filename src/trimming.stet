@@ -3,6 +3,7 @@
 part proofs/trimming
 
 import ./axes { Scale }
+import ./hard_work
 import ./safety { are_hard_neighbors, is_safe, remains_hard }
 import ./units { Effort }
 import ./workout { Interval }
@@ -26,8 +27,7 @@ spec fn can_spare(drawn: [Interval], kept: [Int], hard_from: Effort, at: Int) ->
   }
 }
 
-// Returns the seconds that could be trimmed from each interval. Anything from the first remaining
-// hard interval to the last is work or recovery, and has none to spare.
+// Returns the seconds that could be trimmed from each interval. The hard work has none to spare.
 fn spare_seconds(drawn: [Interval], kept: [Int], hard_from: Effort) -> List<Int> {
   require kept.size == drawn.size
   claim result.size == drawn.size
@@ -45,25 +45,9 @@ fn spare_seconds(drawn: [Interval], kept: [Int], hard_from: Effort) -> List<Int>
     }
   }
 
-  var work_start = drawn.size, work_end: Size = 0
-  for at, interval in drawn {
-    invariant every done in 0..at {
-      if remains_hard(drawn, kept, hard_from, done) { work_start <= done < work_end }
-    }
-
-    invariant work_end == 0
-      or (remains_hard(drawn, kept, hard_from, work_start)
-        and remains_hard(drawn, kept, hard_from, work_end - 1))
-    invariant if work_end == 0 { work_start == drawn.size }
-
-    if kept[at] > 0 and interval.is_hard(hard_from) {
-      work_start = min(work_start, at)
-      work_end = at + 1
-    }
-  }
-
+  work = hard_work.find(drawn, kept, hard_from)
   List.filled_by(drawn.size, at => match drawn[at].role {
-    :easy(minimum) if kept[at] > minimum and not (work_start <= at < work_end) => kept[at] - minimum
+    :easy(minimum) if kept[at] > minimum and not work.has(at) => kept[at] - minimum
     else => 0
   })
 }
