@@ -8,6 +8,15 @@ fn expect_reads_back(session: Workout) {
   expect found.title == session.title and found.hard_from == session.hard_from
 }
 
+// What's left with `kept` seconds of each interval, whether or not `fit` could cut it that way.
+fn keeping(session: Workout, kept: [Int]) -> Workout {
+  intervals = List
+    .filled_by(kept.size, at => at)
+    .filter(at => kept[at] > 0)
+    .map(at => Interval { ..session.intervals[at], seconds: kept[at] })
+  Workout { ..session, intervals, letters: session.letters_left(kept) }
+}
+
 test "a workout is drawn to the coach's scale" {
   expect draw(samples.session("wSrSrUzf")).trim_end() == `
     title: Sample
@@ -50,12 +59,12 @@ test "the coach's own letters are kept, even for a trimmed stretch" {
 
 test "of two letters with the same name and mark, each stays with its own interval" {
   session = reading.read_workout("9% |# #\n5% |###\n   +-+\n     2m\n    a b\n\na = 10s\nb = 20s")
-  expect draw(session.keeping([0, 60, 20])).ends_with("\nb = 0:20\n")
+  expect draw(keeping(session, [0, 60, 20])).ends_with("\nb = 0:20\n")
 }
 
 // Returns the letters and the legend, once `kept` seconds of each interval are redrawn.
 fn relabeled(rows: Str, labels: Str, kept: [Int]) -> Text {
-  session = reading.read_workout("{rows}\n    ++\n     1m\n     {labels}").keeping(kept)
+  session = keeping(reading.read_workout("{rows}\n    ++\n     1m\n     {labels}"), kept)
   expect_reads_back(session)
   lines = draw(session).lines()
   axis = lines.find_where(line => line.has('+')) else panic("a skyline has a time axis")

@@ -16,6 +16,11 @@ pub data Fitted {
   changes: List<Text>,
 }
 
+// The workout to draw in place of `original`. Each interval that remains still has its own letter.
+pub fn Fitted.to_workout(self, original: Workout) -> Workout {
+  Workout { ..original, intervals: @intervals, letters: original.letters_left(@kept) }
+}
+
 pub data DoesNotFit { shortest: Int }
 
 // The hard work is the point of a session, so rounds and rungs only go if skipping and trimming

@@ -22,7 +22,7 @@ fn fit_unharmed(
     fit(session, slot, with_ladders, names_to_skip)
   }
 
-  found = reading.read_workout(drawing.draw(session.keeping(short.kept))).intervals
+  found = reading.read_workout(drawing.draw(short.to_workout(session))).intervals
   expect found == short.intervals and 0 < total_seconds(found) <= slot
   expect found.filter(it => it.role is :locked)
     == session.intervals.filter(it => it.role is :locked)

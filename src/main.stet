@@ -127,7 +127,7 @@ fn fit(file: cli.FileOrDash, slot_text: Str, options: FitOptions) -> Text {
   }
 
   changes = fitted.changes.map(change => "//   {change}\n").join("")
-  skyline = summary + changes + drawing.draw(session.keeping(fitted.kept))
+  skyline = summary + changes + drawing.draw(fitted.to_workout(session))
   if not reads_as(skyline, fitted.intervals, session.hard_from) {
     panic("the new skyline doesn't read back as the shortened session")
   }

@@ -438,6 +438,6 @@ test "a damaged file is refused, or else is refitted and drawn exactly" (
 
   session = read_workout(chars.map(c => "{c}").join("")) catch Mistake(_) { return }
   short = fitting.fit(session, Int(minutes) * 60 + 1) catch DoesNotFit(_) { return }
-  redrawn = drawing.draw(session.keeping(short.kept))
+  redrawn = drawing.draw(short.to_workout(session))
   expect read_workout(redrawn).intervals == short.intervals
 }

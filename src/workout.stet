@@ -49,15 +49,15 @@ pub data Workout {
   used_letters: Set<Letter> = Set(),   // These include the letters of intervals that have gone.
 }
 
-// What's left with `kept` seconds of each interval. Each that remains still has its own letter.
-pub fn Workout.keeping(self, kept: [Int]) -> Workout {
+// The letters of the intervals that keep some time, by their positions once the others have gone.
+pub fn Workout.letters_left(self, kept: [Int]) -> Map<Size, Letter> {
   require kept.size == @intervals.size
 
-  var left = Workout { ..self, intervals: [], letters: Map() }
-  for at, interval in @intervals {
-    if kept[at] == 0 { continue }
-    if @letters.get(at) is some(letter) { left.letters[left.intervals.size] = letter }
-    left.intervals.push(Interval { ..interval, seconds: kept[at] })
+  var left = Map<Size, Letter>(), position: Size = 0
+  for at, seconds in kept {
+    if seconds == 0 { continue }
+    if @letters.get(at) is some(letter) { left[position] = letter }
+    position += 1
   }
 
   left
