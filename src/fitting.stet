@@ -4,7 +4,7 @@ import ./repeats { Step, in_ladders, unfolded }
 import ./rungs { RungCut, is_cut_by_rungs, loses_no_rung }
 import ./safety { is_safe }
 import ./skipping { CannotSkip, after_skipping, can_skip, is_named, leave_out }
-import ./thinning { Site, Thinned, is_safe_cut }
+import ./thinning { Search, Site, Thinned, is_safe_cut }
 import ./trimming { fully_trimmed, is_trimmed_evenly, is_trimmed_from }
 import ./units { Effort, Length, clock }
 import ./workout { Interval, Workout, total_seconds }
@@ -175,10 +175,9 @@ fn plan(
 ) -> Plan {
   proved require unfolded(steps) == drawn
 
-  sites = thinning.find_sites(drawn, steps, hard_from)
-  thinned = thinning.thin(drawn, steps, hard_from, sites, skipped, slot)
-  shortest = thinning.shortest(drawn, thinned.cut.kept, skipped, hard_from)
-  Plan { steps, sites, thinned, shortest }
+  search = Search(drawn, steps, hard_from)
+  thinned = search.thin(skipped, slot)
+  Plan { steps, sites: search.sites, thinned, shortest: search.shortest(thinned.cut.kept, skipped) }
 }
 
 // Ladders never cost a slot. A lock keeps a pyramid whole, for one, but not its top as a repeat.

@@ -34,7 +34,7 @@ pub spec fn is_safe_cut(drawn: [Interval], steps: [Step], hard_from: Effort, cut
 
 // Lists the repeats and ladders, each before those inside it. A repeat with nothing hard in it is a
 // recovery if it comes between hard intervals, so it keeps all of its rounds.
-pub fn find_sites(drawn: [Interval], steps: [Step], hard_from: Effort) -> List<Site> {
+fn find_sites(drawn: [Interval], steps: [Step], hard_from: Effort) -> List<Site> {
   work = hard_work.find(drawn, remains.whole(drawn), hard_from)
   var sites = all_sites(steps, [0])
   for edit site in sites {
@@ -87,53 +87,52 @@ fn size(step: Step) -> Int {
   }
 }
 
-// Returns the session's length once it's had its stretches skipped, and been trimmed all it can be.
-pub fn shortest(drawn: [Interval], kept: [Int], skipped: [Bool], hard_from: Effort) -> Int {
-  trimming.shortest(drawn, leave_out(skipped, kept), hard_from)
+// A session to thin, both as it was drawn and as it's written.
+pub type Search {
+  pub readonly drawn: [Interval],
+  pub readonly steps: [Step],
+  pub readonly hard_from: Effort,
+  pub readonly sites: List<Site>,
+}
+  claim unfolded(@steps) == @drawn
+
+pub fn Search.new(drawn: [Interval], steps: [Step], hard_from: Effort) -> Search {
+  proved require unfolded(steps) == drawn
+
+  Search { drawn, steps, hard_from, sites: find_sites(drawn, steps, hard_from) }
 }
 
-// Removes rounds until skipping and trimming can do the rest, or until no more can safely go. Every
-// repeat keeps at least one. The cut still has the skipped stretches in it.
-pub fn thin(
-  drawn: [Interval],
-  steps: [Step],
-  hard_from: Effort,
-  sites: [Site],
-  skipped: [Bool],
-  slot: Int,
-) -> Thinned {
-  proved require unfolded(steps) == drawn
-  claim is_safe_cut(drawn, steps, hard_from, result.cut)
-  spec whole = remains.all_seconds(drawn)
+// Removes rounds and rungs until skipping and trimming can do the rest, or until no more can safely
+// go. Every repeat and ladder keeps at least one. The cut still has the skipped stretches in it.
+pub fn Search.thin(self, skipped: [Bool], slot: Int) -> Thinned {
+  claim is_safe_cut(@drawn, @steps, @hard_from, result.cut)
+  spec whole = remains.all_seconds(@drawn)
   spec is_trimming_enough =
-    trimming.fully_trimmed(drawn, after_skipping(skipped, whole), hard_from) <= slot
+    trimming.fully_trimmed(@drawn, after_skipping(skipped, whole), @hard_from) <= slot
   claim if is_trimming_enough { result.cut.kept == whole }
 
   var plan = Thinned {
-    choices: sites.map(site => Choice { rounds: site.rounds, keeps_first: true }),
-    cut: rungs.keep_all(drawn, steps),
+    choices: @sites.map(site => Choice { rounds: site.rounds, keeps_first: true }),
+    cut: rungs.keep_all(@drawn, @steps),
   }
 
-  while shortest(drawn, plan.cut.kept, skipped, hard_from) > slot {
-    plan = adjust(drawn, steps, hard_from, sites, plan.choices, -1, kept => has_time(kept, skipped))
-      else collapse(drawn, steps, hard_from, sites, plan.choices, kept => has_time(kept, skipped))
+  while @shortest(plan.cut.kept, skipped) > slot {
+    plan = @adjust(plan.choices, -1, kept => has_time(kept, skipped))
+      else @collapse(plan.choices, kept => has_time(kept, skipped))
       else return plan
   }
 
   // The last cut may have been a large one, which leaves room to undo some smaller ones.
   loop {
-    invariant if is_trimming_enough { plan.cut.kept == whole and is_full(sites, plan.choices) }
+    invariant if is_trimming_enough { plan.cut.kept == whole and is_full(@sites, plan.choices) }
 
-    plan = adjust(
-      drawn,
-      steps,
-      hard_from,
-      sites,
-      plan.choices,
-      1,
-      kept => shortest(drawn, kept, skipped, hard_from) <= slot,
-    ) else return plan
+    plan = @adjust(plan.choices, 1, kept => @shortest(kept, skipped) <= slot) else return plan
   }
+}
+
+// Returns the session's length once it's had its stretches skipped, and been trimmed all it can be.
+pub fn Search.shortest(self, kept: [Int], skipped: [Bool]) -> Int {
+  trimming.shortest(@drawn, leave_out(skipped, kept), @hard_from)
 }
 
 // If a repeat's rounds are skipped, what's between them may be all that's left of the session.
@@ -146,30 +145,17 @@ spec fn is_full(sites: [Site], choices: [Choice]) -> Bool {
 
 // Removes or restores one round, if that's safe and `accepts` the result. To thin the repeats
 // evenly, it removes from the one that would be left fullest, and restores to the emptiest.
-fn adjust(
-  drawn: [Interval],
-  steps: [Step],
-  hard_from: Effort,
-  sites: [Site],
-  choices: [Choice],
-  change: Int,
-  accepts: fn([Int]) -> Bool,
-) -> Thinned? {
-  proved require unfolded(steps) == drawn
-  claim if result is some(plan) { is_safe_cut(drawn, steps, hard_from, plan.cut) }
-
-  claim if change > 0 and is_full(sites, choices) { result is none }
+fn Search.adjust(self, choices: [Choice], change: Int, accepts: fn([Int]) -> Bool) -> Thinned? {
+  claim if result is some(plan) { is_safe_cut(@drawn, @steps, @hard_from, plan.cut) }
+  claim if change > 0 and is_full(@sites, choices) { result is none }
 
   order = List
-    .filled_by(sites.size, at => at)
-    .filter(at => sites[at].fewest <= choices[at].rounds + change <= sites[at].rounds)
-    .sorted_by(at => F64(change * (choices[at].rounds + change)) / F64(sites[at].rounds))
+    .filled_by(@sites.size, at => at)
+    .filter(at => @sites[at].fewest <= choices[at].rounds + change <= @sites[at].rounds)
+    .sorted_by(at => F64(change * (choices[at].rounds + change)) / F64(@sites[at].rounds))
   for at in order {
-    for changed in ways_to_change(sites, choices, at, change) {
-      cut = rungs.remove(drawn, steps, hard_from, changed)
-      if safety.check(drawn, cut.kept, cut.lost_rungs, hard_from) and accepts(cut.kept) {
-        return Thinned { choices: changed, cut }
-      }
+    for way in ways_to_change(@sites, choices, at, change) {
+      if @attempt(way, accepts) is some(plan) { return plan }
     }
   }
 
@@ -231,36 +217,37 @@ fn ways_to_change_ladder(
 // Cuts a repeat and all those inside it to one round. That can be safe when no single cut is, as
 // when the rests between reps and between sets can't make up for each other. If it isn't, the
 // last of those inside are left as they are.
-fn collapse(
-  drawn: [Interval],
-  steps: [Step],
-  hard_from: Effort,
-  sites: [Site],
-  choices: [Choice],
-  accepts: fn([Int]) -> Bool,
-) -> Thinned? {
-  proved require unfolded(steps) == drawn
-  claim if result is some(plan) { is_safe_cut(drawn, steps, hard_from, plan.cut) }
+fn Search.collapse(self, choices: [Choice], accepts: fn([Int]) -> Bool) -> Thinned? {
+  claim if result is some(plan) { is_safe_cut(@drawn, @steps, @hard_from, plan.cut) }
 
-  for at, outer in sites {
+  for at, outer in @sites {
     if choices[at].rounds == outer.fewest { continue }
 
     // The repeats that are nested in one come straight after it in the list.
-    inner_count = sites[at + 1..].count(site => outer.holds(site))
+    inner_count = @sites[at + 1..].count(site => outer.holds(site))
     for last in reverse at..=at + inner_count {
       for keeps_first in [true, false] {
-        var changed = copy choices
+        var way = copy choices
         for index in at..=last {
-          changed[index] = Choice { rounds: sites[index].fewest, keeps_first }
+          way[index] = Choice { rounds: @sites[index].fewest, keeps_first }
         }
 
-        cut = rungs.remove(drawn, steps, hard_from, changed)
-        if safety.check(drawn, cut.kept, cut.lost_rungs, hard_from) and accepts(cut.kept) {
-          return Thinned { choices: changed, cut }
-        }
+        if @attempt(way, accepts) is some(plan) { return plan }
       }
     }
   }
 
   none
+}
+
+// Makes the cut that the choices ask for, and returns it if it's safe and `accepts` what it keeps.
+fn Search.attempt(self, choices: [Choice], accepts: fn([Int]) -> Bool) -> Thinned? {
+  claim if result is some(plan) { is_safe_cut(@drawn, @steps, @hard_from, plan.cut) }
+
+  cut = rungs.remove(@drawn, @steps, @hard_from, choices)
+  if not (safety.check(@drawn, cut.kept, cut.lost_rungs, @hard_from) and accepts(cut.kept)) {
+    return none
+  }
+
+  Thinned { choices: copy choices, cut }
 }

@@ -10,7 +10,7 @@ fn no_skips(drawn: [Interval]) -> List<Bool> { drawn.map(_ => false) }
 fn thinned(letters: Str, slot: Int, with_ladders: Bool = false) -> Text {
   drawn = samples.intervals(letters)
   steps = fold(drawn, with_ladders)
-  plan = thin(drawn, steps, 80, find_sites(drawn, steps, 80), no_skips(drawn), slot)
+  plan = Search(drawn, steps, 80).thin(no_skips(drawn), slot)
   var remaining = ""
   for at, letter in letters.char_list() {
     if plan.cut.kept[at] > 0 { remaining.push_char(letter) }
@@ -44,14 +44,14 @@ fn expect_least_possible(letters: Str, with_ladders: Bool = false) {
   drawn = samples.intervals(letters)
   steps = fold(drawn, with_ladders)
   sites = find_sites(drawn, steps, 80)
-  kept = thin(drawn, steps, 80, sites, no_skips(drawn), 0).cut.kept
+  kept = Search(drawn, steps, 80).thin(no_skips(drawn), 0).cut.kept
   expect least_possible(drawn, steps, sites, []) == trimming.shortest(drawn, kept, 80)
 }
 
 fn expect_no_needless_cut(drawn: [Interval], steps: [Step], slots: [Int]) {
   sites = find_sites(drawn, steps, 80)
   for slot in slots {
-    chosen = thin(drawn, steps, 80, sites, no_skips(drawn), slot).choices
+    chosen = Search(drawn, steps, 80).thin(no_skips(drawn), slot).choices
     for fuller in 0..sites.size {
       if chosen[fuller].rounds == sites[fuller].rounds { continue }
 
