@@ -1,10 +1,11 @@
 // Refits a session to a shorter slot.
+import ./cut_sites { Site }
 import ./remains { all_seconds, is_cut_from, locked_ones, shorten, shortened }
 import ./repeats { Step, in_ladders, unfolded }
 import ./rungs { RungCut, is_cut_by_rungs, loses_no_rung }
 import ./safety { is_safe }
 import ./skipping { CannotSkip, after_skipping, can_skip, is_named, leave_out }
-import ./thinning { Search, Site, Thinned, is_safe_cut }
+import ./thinning { Search, Thinned, is_safe_cut }
 import ./trimming { fully_trimmed, is_trimmed_evenly, is_trimmed_from }
 import ./units { Effort, Length, clock }
 import ./workout { Interval, Workout, total_seconds }
@@ -207,10 +208,10 @@ fn describe_changes(
 ) -> List<Text> {
   var changes = List<(Int, Text)>()
   for at, site in sites {
-    rounds = thinned.choices[at].rounds
-    if rounds < site.rounds {
+    (before, after) = (site.whole.count(), thinned.choices[at].count())
+    if after < before {
       scope = if site.starts.size > 1 { " each time" } else { "" }
-      changes.push((site.starts[0], "{site.rounds} {site.noun}s cut to {rounds}{scope}"))
+      changes.push((site.starts[0], "{before} {site.noun}s cut to {after}{scope}"))
     }
   }
 

@@ -2,14 +2,11 @@
 // remain of each drawn interval.
 part proofs/rounds
 
+import ./cut_sites { Choice }
 import ./remains { leaves, shortened }
 import ./repeats { Repeat, Rounds, Step, repeated, rests_between_rounds, unfolded }
 import ./units { Effort }
 import ./workout { Interval }
-
-// How many rounds of a repeat remain. The rounds that go are the first ones, or else those just
-// after the first. Either looks the same, but one may be safe where the other isn't.
-pub data Choice { rounds: Rounds, keeps_first: Bool }
 
 // `steps` is how what remains would be written.
 pub data Cut { kept: List<Int>, steps: ProofOnly<List<Step>> }
@@ -67,9 +64,9 @@ fn cut_steps(steps: [Step], choices: [Choice]) -> (Cut, Size) {
         spec fewer = fewer + [step]
       }
       :repeat(repeat) => {
-        choice = choices[used]
+        :rounds(count, keeps_first) = choices[used] else panic("a repeat keeps rounds")
         (body, inside) = cut_steps(repeat.body, choices[used + 1..])
-        part = cut_repeat(repeat, body, choice)
+        part = cut_repeat(repeat, body, count, keeps_first)
         proof remains.joined(
           unfolded(steps[..at]),
           kept,
@@ -77,8 +74,8 @@ fn cut_steps(steps: [Step], choices: [Choice]) -> (Cut, Size) {
           part,
         )
         kept.append(part)
-        spec fewer = fewer
-          + [:repeat(Repeat { rounds: choice.rounds, body: body.steps, between: repeat.between })]
+        spec fewer =
+          fewer + [:repeat(Repeat { rounds: count, body: body.steps, between: repeat.between })]
         used += 1 + inside
       }
       :ladder(ladder) => {
@@ -94,21 +91,21 @@ fn cut_steps(steps: [Step], choices: [Choice]) -> (Cut, Size) {
   (Cut { kept, steps: proof_only(fewer) }, used)
 }
 
-// `body` is what's kept of each round that remains.
-fn cut_repeat(repeat: Repeat, body: Cut, choice: Choice) -> List<Int> {
-  require choice.rounds <= repeat.rounds
+// Keeps `count` rounds, and `body` of each.
+fn cut_repeat(repeat: Repeat, body: Cut, count: Rounds, keeps_first: Bool) -> List<Int> {
+  require count <= repeat.rounds
   proved require is_cut_by_rounds(repeat.body, body)
   spec drawn = unfolded(repeat.body)
   spec remaining = unfolded(body.steps)
   claim leaves(
     repeated(drawn, repeat.between, repeat.rounds),
     result,
-    repeated(remaining, repeat.between, choice.rounds),
+    repeated(remaining, repeat.between, count),
   )
 
   between = remains.whole(repeat.between)
-  removed = repeat.rounds - choice.rounds
-  first_kept = if choice.keeps_first { 0 } else { removed }
+  removed = repeat.rounds - count
+  first_kept = if keeps_first { 0 } else { removed }
   var kept = List<Int>()
   for round in 0..repeat.rounds {
     spec so_far = if round <= first_kept { 0 } else { max(round - removed, 1) }

@@ -4,11 +4,10 @@ import ./samples
 // Returns + for each interval that stays, and - for each that goes.
 fn marks(letters: Str, choices: [(Rounds, Bool)]) -> Text {
   steps = repeats.fold(samples.intervals(letters), 80)
-  cut = remove_rounds(steps, choices.map(((count, keeps_first)) => Choice {
-    rounds: count,
-    keeps_first,
-  }))
-
+  cut = remove_rounds(
+    steps,
+    choices.map(((count, keeps_first)) => Choice.rounds(count, keeps_first)),
+  )
   cut.kept.map(seconds => if seconds > 0 { "+" } else { "-" }).join("")
 }
 

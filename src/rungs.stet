@@ -2,11 +2,12 @@
 // safety module, `kept` has the seconds that remain of each drawn interval.
 part proofs/rungs
 
+import ./cut_sites { Choice }
 import ./ease
 import ./ladders { Ladder }
 import ./remains { shortened }
 import ./repeats { Step, in_ladders, repeated, rests_between_rounds, unfolded }
-import ./rounds { Choice, Cut, is_cut_by_rounds }
+import ./rounds { Cut, is_cut_by_rounds }
 import ./units { Effort }
 import ./workout { Interval }
 
@@ -103,8 +104,7 @@ pub fn keep_all(drawn: [Interval], steps: [Step]) -> RungCut {
   }
 }
 
-// `choices` has one for each repeat and ladder, with each before those inside it. A ladder's rounds
-// are its rungs.
+// `choices` has one for each repeat and ladder, with each before those inside it.
 pub fn remove(drawn: [Interval], steps: [Step], hard_from: Effort, choices: [Choice]) -> RungCut {
   proved require unfolded(steps) == drawn
   claim is_cut_by_rungs(steps, result)
@@ -180,7 +180,7 @@ fn fates_of(steps: [Step], choices: [Choice]) -> (List<Fate>, Size) {
         used += 1 + inside
       }
       :ladder(ladder) => {
-        fates.append(ladder_fates(ladder, choices[used].rounds))
+        fates.append(ladder_fates(ladder, choices[used].count()))
         used += 1
       }
     }

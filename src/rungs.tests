@@ -1,11 +1,12 @@
 import ./samples
 
 // Returns the letters that remain, given how many rounds or rungs each repeat and ladder keeps.
-fn remaining(letters: Str, counts: [repeats.Rounds]) -> Text {
+fn remaining(letters: Str, counts: [cut_sites.Count]) -> Text {
   drawn = samples.intervals(letters)
   steps = samples.with_ladders(drawn)
-  kept =
-    remove(drawn, steps, 80, counts.map(count => Choice { rounds: count, keeps_first: true })).kept
+  sites = cut_sites.find(drawn, steps, 80)
+  choices = List.filled_by(sites.size, at => sites[at].whole.with_count(counts[at]))
+  kept = remove(drawn, steps, 80, choices).kept
   samples.letters(
     List.filled_by(drawn.size, at => at).filter(at => kept[at] > 0).map(at => drawn[at])
   )

@@ -28,10 +28,14 @@ fn least_possible(drawn: [Interval], steps: [Step], sites: [Site], chosen: [Choi
   }
 
   var totals = List<Int>()
-  for count in site.fewest..=site.rounds {
-    for keeps_first in [true, false] {
-      if least_possible(drawn, steps, sites, chosen + [Choice { rounds: count, keeps_first }])
-          is some(total) {
+  for count in site.fewest..=site.whole.count() {
+    options: List<Choice> = match site.whole {
+      :rounds(_, _) => [:rounds(count, true), :rounds(count, false)]
+      :rungs(_) => [:rungs(count)]
+    }
+
+    for choice in options {
+      if least_possible(drawn, steps, sites, chosen + [choice]) is some(total) {
         totals.push(total)
       }
     }
@@ -43,21 +47,21 @@ fn least_possible(drawn: [Interval], steps: [Step], sites: [Site], chosen: [Choi
 fn expect_least_possible(letters: Str, with_ladders: Bool = false) {
   drawn = samples.intervals(letters)
   steps = fold(drawn, with_ladders)
-  sites = find_sites(drawn, steps, 80)
+  sites = cut_sites.find(drawn, steps, 80)
   kept = Search(drawn, steps, 80).thin(no_skips(drawn), 0).cut.kept
   expect least_possible(drawn, steps, sites, []) == trimming.shortest(drawn, kept, 80)
 }
 
 fn expect_no_needless_cut(drawn: [Interval], steps: [Step], slots: [Int]) {
-  sites = find_sites(drawn, steps, 80)
+  sites = cut_sites.find(drawn, steps, 80)
   for slot in slots {
     chosen = Search(drawn, steps, 80).thin(no_skips(drawn), slot).choices
     for fuller in 0..sites.size {
-      if chosen[fuller].rounds == sites[fuller].rounds { continue }
+      if chosen[fuller].count() == sites[fuller].whole.count() { continue }
 
       // Every safe version with more rounds in this repeat, and no fewer in any other, is too long.
       at_least = List.filled_by(sites.size, at => {
-        Site { ..sites[at], fewest: chosen[at].rounds + if at == fuller { 1 } else { 0 } }
+        Site { ..sites[at], fewest: chosen[at].count() + if at == fuller { 1 } else { 0 } }
       })
 
       if least_possible(drawn, steps, at_least, []) is some(total) { expect total > slot }
