@@ -178,7 +178,12 @@ fn plan(
 
   search = Search(drawn, steps, hard_from)
   thinned = search.thin(skipped, slot)
-  Plan { steps, sites: search.sites, thinned, shortest: search.shortest(thinned.cut.kept, skipped) }
+  Plan {
+    steps,
+    sites: search.sites.list,
+    thinned,
+    shortest: search.shortest(thinned.cut.kept, skipped),
+  }
 }
 
 // Ladders never cost a slot. A lock keeps a pyramid whole, for one, but not its top as a repeat.

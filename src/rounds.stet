@@ -2,7 +2,7 @@
 // remain of each drawn interval.
 part proofs/rounds
 
-import ./cut_sites { Choice }
+import ./cut_sites { Chosen }
 import ./remains { leaves, shortened }
 import ./repeats { Repeat, Rounds, Step, repeated, rests_between_rounds, unfolded }
 import ./units { Effort }
@@ -38,19 +38,11 @@ pub fn keep_all(drawn: [Interval], steps: [Step]) -> Cut {
   Cut { kept: remains.whole(drawn), steps: proof_only(steps) }
 }
 
-// `choices` has one for each repeat and ladder, with each before those inside it. Ladders are left
-// to the rungs module.
-pub fn remove_rounds(steps: [Step], choices: [Choice]) -> Cut {
+// Ladders are left to the rungs module.
+pub fn remove_rounds(steps: [Step], chosen: Chosen) -> Cut {
   claim is_cut_by_rounds(steps, result)
 
-  cut_steps(steps, choices).0
-}
-
-// Also returns how many of the choices it used.
-fn cut_steps(steps: [Step], choices: [Choice]) -> (Cut, Size) {
-  claim is_cut_by_rounds(steps, result.0)
-
-  var kept = List<Int>(), used: Size = 0
+  var kept = List<Int>()
   spec var fewer: [Step] = []
   for at, step in steps {
     // The claim holds of the steps so far, with `fewer` as what remains of them.
@@ -64,8 +56,8 @@ fn cut_steps(steps: [Step], choices: [Choice]) -> (Cut, Size) {
         spec fewer = fewer + [step]
       }
       :repeat(repeat) => {
-        :rounds(count, keeps_first) = choices[used] else panic("a repeat keeps rounds")
-        (body, inside) = cut_steps(repeat.body, choices[used + 1..])
+        (count, keeps_first) = chosen.rounds(at)
+        body = remove_rounds(repeat.body, chosen.inside(at))
         part = cut_repeat(repeat, body, count, keeps_first)
         proof remains.joined(
           unfolded(steps[..at]),
@@ -76,19 +68,17 @@ fn cut_steps(steps: [Step], choices: [Choice]) -> (Cut, Size) {
         kept.append(part)
         spec fewer =
           fewer + [:repeat(Repeat { rounds: count, body: body.steps, between: repeat.between })]
-        used += 1 + inside
       }
       :ladder(ladder) => {
         part = remains.whole(ladder.intervals)
         proof remains.joined(unfolded(steps[..at]), kept, ladder.intervals, part)
         kept.append(part)
         spec fewer = fewer + [step]
-        used += 1
       }
     }
   }
 
-  (Cut { kept, steps: proof_only(fewer) }, used)
+  Cut { kept, steps: proof_only(fewer) }
 }
 
 // Keeps `count` rounds, and `body` of each.

@@ -1,13 +1,13 @@
+import ./cut_sites { Choice }
 import ./repeats
 import ./samples
 
 // Returns + for each interval that stays, and - for each that goes.
-fn marks(letters: Str, choices: [(Rounds, Bool)]) -> Text {
-  steps = repeats.fold(samples.intervals(letters), 80)
-  cut = remove_rounds(
-    steps,
-    choices.map(((count, keeps_first)) => Choice.rounds(count, keeps_first)),
-  )
+fn marks(letters: Str, wanted: [(Rounds, Bool)]) -> Text {
+  drawn = samples.intervals(letters)
+  steps = repeats.fold(drawn, 80)
+  choices = wanted.map(((count, keeps_first)) => Choice.rounds(count, keeps_first))
+  cut = remove_rounds(steps, cut_sites.find(drawn, steps, 80).choose(choices))
   cut.kept.map(seconds => if seconds > 0 { "+" } else { "-" }).join("")
 }
 

@@ -2,7 +2,7 @@
 // safety module, `kept` has the seconds that remain of each drawn interval.
 part proofs/rungs
 
-import ./cut_sites { Choice }
+import ./cut_sites { Chosen }
 import ./ease
 import ./ladders { Ladder }
 import ./remains { shortened }
@@ -104,13 +104,13 @@ pub fn keep_all(drawn: [Interval], steps: [Step]) -> RungCut {
   }
 }
 
-// `choices` has one for each repeat and ladder, with each before those inside it.
-pub fn remove(drawn: [Interval], steps: [Step], hard_from: Effort, choices: [Choice]) -> RungCut {
+// Removes the rounds that weren't chosen, and then the rungs.
+pub fn remove(drawn: [Interval], steps: [Step], hard_from: Effort, chosen: Chosen) -> RungCut {
   proved require unfolded(steps) == drawn
   claim is_cut_by_rungs(steps, result)
 
-  by_rounds = rounds.remove_rounds(steps, choices)
-  fates = fates_of(steps, choices).0
+  by_rounds = rounds.remove_rounds(steps, chosen)
+  fates = fates_of(steps, chosen)
   var kept = copy by_rounds.kept, lost_rungs = List.filled(kept.size, false)
   var undecided = List<Size>()
   for at, fate in fates {
@@ -162,31 +162,26 @@ fn is_work(interval: Interval, kept: Int, hard_from: Effort) -> Bool {
   kept > 0 and interval.is_hard(hard_from)
 }
 
-// Also returns how many of the choices it used.
-fn fates_of(steps: [Step], choices: [Choice]) -> (List<Fate>, Size) {
-  claim are_fates_of(steps, result.0) and result.0.size == unfolded(steps).size
+fn fates_of(steps: [Step], chosen: Chosen) -> List<Fate> {
+  claim are_fates_of(steps, result) and result.size == unfolded(steps).size
 
-  var fates = List<Fate>(), used: Size = 0
+  var fates = List<Fate>()
   for at, step in steps {
     invariant are_fates_of(steps[..at], fates) and fates.size == unfolded(steps[..at]).size
 
     match step {
       :single(_) => fates.push(:stays)
       :repeat(repeat) => {
-        (body, inside) = fates_of(repeat.body, choices[used + 1..])
+        body = fates_of(repeat.body, chosen.inside(at))
         between = repeat.between.map(_ => Fate.stays)
         proof repeated_fates(unfolded(repeat.body), body, repeat.between, repeat.rounds)
         fates.append(repeats.repeat_items(body, between, repeat.rounds))
-        used += 1 + inside
       }
-      :ladder(ladder) => {
-        fates.append(ladder_fates(ladder, choices[used].count()))
-        used += 1
-      }
+      :ladder(ladder) => fates.append(ladder_fates(ladder, chosen.rungs(at)))
     }
   }
 
-  (fates, used)
+  fates
 }
 
 fn ladder_fates(ladder: Ladder, remaining: Int) -> List<Fate> {

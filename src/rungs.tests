@@ -5,8 +5,8 @@ fn remaining(letters: Str, counts: [cut_sites.Count]) -> Text {
   drawn = samples.intervals(letters)
   steps = samples.with_ladders(drawn)
   sites = cut_sites.find(drawn, steps, 80)
-  choices = List.filled_by(sites.size, at => sites[at].whole.with_count(counts[at]))
-  kept = remove(drawn, steps, 80, choices).kept
+  choices = List.filled_by(counts.size, at => sites.list[at].whole.with_count(counts[at]))
+  kept = remove(drawn, steps, 80, sites.choose(choices)).kept
   samples.letters(
     List.filled_by(drawn.size, at => at).filter(at => kept[at] > 0).map(at => drawn[at])
   )

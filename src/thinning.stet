@@ -1,6 +1,6 @@
 // Chooses which rounds to remove from repeats, and how many rungs from ladders. As in the safety
 // module, `kept` has the seconds that remain of each drawn interval.
-import ./cut_sites { Choice, Site }
+import ./cut_sites { Choice, Site, Sites }
 import ./remains
 import ./repeats { Step, unfolded }
 import ./rungs { RungCut, is_cut_by_rungs }
@@ -21,7 +21,7 @@ pub type Search {
   pub readonly drawn: [Interval],
   pub readonly steps: [Step],
   pub readonly hard_from: Effort,
-  pub readonly sites: List<Site>,
+  pub readonly sites: Sites,
 }
   claim unfolded(@steps) == @drawn
 
@@ -41,7 +41,7 @@ pub fn Search.thin(self, skipped: [Bool], slot: Int) -> Thinned {
   claim if is_trimming_enough { result.cut.kept == whole }
 
   var plan = Thinned {
-    choices: @sites.map(site => site.whole),
+    choices: @sites.list.map(site => site.whole),
     cut: rungs.keep_all(@drawn, @steps),
   }
 
@@ -53,7 +53,9 @@ pub fn Search.thin(self, skipped: [Bool], slot: Int) -> Thinned {
 
   // The last cut may have been a large one, which leaves room to undo some smaller ones.
   loop {
-    invariant if is_trimming_enough { plan.cut.kept == whole and is_full(@sites, plan.choices) }
+    invariant if is_trimming_enough {
+      plan.cut.kept == whole and is_full(@sites.list, plan.choices)
+    }
 
     plan =
       @adjust(plan.choices, :restore, kept => @shortest(kept, skipped) <= slot) else return plan
@@ -82,13 +84,14 @@ table Change | step: Int {
 // it removes from the site that would be left fullest, and restores to the emptiest.
 fn Search.adjust(self, choices: [Choice], change: Change, accepts: fn([Int]) -> Bool) -> Thinned? {
   claim if result is some(plan) { is_safe_cut(@drawn, @steps, @hard_from, plan.cut) }
-  claim if change is :restore and is_full(@sites, choices) { result is none }
+  claim if change is :restore and is_full(@sites.list, choices) { result is none }
 
+  sites = @sites.list
   counts = choices.map(choice => choice.count() + change.step)
   order = List
-    .filled_by(@sites.size, at => at)
-    .filter(at => @sites[at].fewest <= counts[at] <= @sites[at].whole.count())
-    .sorted_by(at => F64(change.step * counts[at]) / F64(@sites[at].whole.count()))
+    .filled_by(sites.size, at => at)
+    .filter(at => sites[at].fewest <= counts[at] <= sites[at].whole.count())
+    .sorted_by(at => F64(change.step * counts[at]) / F64(sites[at].whole.count()))
   for at in order {
     for way in @ways_to_change(choices, at, change) {
       if @attempt(way, accepts) is some(plan) { return plan }
@@ -117,32 +120,20 @@ fn Search.ways_to_change(self, choices: [Choice], at: Size, change: Change) -> L
 // Lists the groups of sites that may all have to keep the same end, for a change at one to be safe.
 // The first group is always that site alone.
 fn Search.groups_to_turn(self, at: Size, change: Change) -> List<List<Int>> {
-  match (@sites[at].whole, change) {
+  match (@sites.list[at].whole, change) {
     (:rounds(_, _), :remove) => [[at]]
 
     // A round that's restored may only be safe if the repeats around it and inside it follow suit.
-    (:rounds(_, _), :restore) => [[at], @family(at)]
+    (:rounds(_, _), :restore) => [[at], @sites.family(at)]
 
     // A ladder's end recovery may be making up for rounds that went beside it. Then a rung can only
     // go or come back if that repeat, with those around it and inside it, keeps its other end.
     (:rungs(_), _) => {
-      previous = List.filled_by(at, other => other).find_last_where(other => not @holds(other, at))
-      next = min(at + 1, @sites.size - 1)
-      [[at], @family(at), @family(previous else at), @family(next)]
+      previous = @sites.before(at) else at
+      next = min(at + 1, @sites.list.size - 1)
+      [[at], @sites.family(at), @sites.family(previous), @sites.family(next)]
     }
   }
-}
-
-// Lists a site with those around it and inside it.
-fn Search.family(self, at: Size) -> List<Int> {
-  List
-    .filled_by(@sites.size, other => other)
-    .filter(other => @holds(other, at) or @holds(at, other))
-}
-
-// Returns whether `inner` is nested in `outer`, or is the same site.
-fn Search.holds(self, outer: Size, inner: Size) -> Bool {
-  outer <= inner <= outer + @sites[outer].inner_count
 }
 
 // Cuts a site and all those inside it as far as they can go. That can be safe when no single cut
@@ -151,14 +142,14 @@ fn Search.holds(self, outer: Size, inner: Size) -> Bool {
 fn Search.collapse(self, choices: [Choice], accepts: fn([Int]) -> Bool) -> Thinned? {
   claim if result is some(plan) { is_safe_cut(@drawn, @steps, @hard_from, plan.cut) }
 
-  for at, outer in @sites {
+  for at, outer in @sites.list {
     if choices[at].count() == outer.fewest { continue }
 
     for last in reverse at..=at + outer.inner_count {
       for keeps_first in [true, false] {
         var way = copy choices
         for member in at..=last {
-          way[member] = way[member].with_count(@sites[member].fewest).turned(keeps_first)
+          way[member] = way[member].with_count(@sites.list[member].fewest).turned(keeps_first)
         }
 
         if @attempt(way, accepts) is some(plan) { return plan }
@@ -173,7 +164,7 @@ fn Search.collapse(self, choices: [Choice], accepts: fn([Int]) -> Bool) -> Thinn
 fn Search.attempt(self, choices: [Choice], accepts: fn([Int]) -> Bool) -> Thinned? {
   claim if result is some(plan) { is_safe_cut(@drawn, @steps, @hard_from, plan.cut) }
 
-  cut = rungs.remove(@drawn, @steps, @hard_from, choices)
+  cut = rungs.remove(@drawn, @steps, @hard_from, @sites.choose(choices))
   if not (safety.check(@drawn, cut.kept, cut.lost_rungs, @hard_from) and accepts(cut.kept)) {
     return none
   }

@@ -1,3 +1,4 @@
+import ./cut_sites { Count }
 import ./samples
 
 fn fold(drawn: [Interval], with_ladders: Bool) -> List<Step> {
@@ -19,25 +20,24 @@ fn thinned(letters: Str, slot: Int, with_ladders: Bool = false) -> Text {
   remaining
 }
 
-// Returns the least time that any safe choice of rounds leaves, by trying them all.
-fn least_possible(drawn: [Interval], steps: [Step], sites: [Site], chosen: [Choice]) -> Int? {
-  site = sites.get(chosen.size) else {
-    cut = rungs.remove(drawn, steps, 80, chosen)
-    if not safety.check(drawn, cut.kept, cut.lost_rungs, 80) { return none }
-    return trimming.shortest(drawn, cut.kept, 80)
+// Returns the least time that's left by any safe choice that keeps at least `fewest` rounds or
+// rungs of each site, by trying them all.
+fn least_possible(search: Search, fewest: [Count], chosen: [Choice] = []) -> Int? {
+  site = search.sites.list.get(chosen.size) else {
+    cut = rungs.remove(search.drawn, search.steps, 80, search.sites.choose(chosen))
+    if not safety.check(search.drawn, cut.kept, cut.lost_rungs, 80) { return none }
+    return trimming.shortest(search.drawn, cut.kept, 80)
   }
 
   var totals = List<Int>()
-  for count in site.fewest..=site.whole.count() {
+  for count in fewest[chosen.size]..=site.whole.count() {
     options: List<Choice> = match site.whole {
       :rounds(_, _) => [:rounds(count, true), :rounds(count, false)]
       :rungs(_) => [:rungs(count)]
     }
 
     for choice in options {
-      if least_possible(drawn, steps, sites, chosen + [choice]) is some(total) {
-        totals.push(total)
-      }
+      if least_possible(search, fewest, chosen + [choice]) is some(total) { totals.push(total) }
     }
   }
 
@@ -47,24 +47,23 @@ fn least_possible(drawn: [Interval], steps: [Step], sites: [Site], chosen: [Choi
 fn expect_least_possible(letters: Str, with_ladders: Bool = false) {
   drawn = samples.intervals(letters)
   steps = fold(drawn, with_ladders)
-  sites = cut_sites.find(drawn, steps, 80)
-  kept = Search(drawn, steps, 80).thin(no_skips(drawn), 0).cut.kept
-  expect least_possible(drawn, steps, sites, []) == trimming.shortest(drawn, kept, 80)
+  search = Search(drawn, steps, 80)
+  kept = search.thin(no_skips(drawn), 0).cut.kept
+  expect least_possible(search, search.sites.list.map(site => site.fewest))
+    == trimming.shortest(drawn, kept, 80)
 }
 
 fn expect_no_needless_cut(drawn: [Interval], steps: [Step], slots: [Int]) {
-  sites = cut_sites.find(drawn, steps, 80)
+  search = Search(drawn, steps, 80)
   for slot in slots {
-    chosen = Search(drawn, steps, 80).thin(no_skips(drawn), slot).choices
-    for fuller in 0..sites.size {
-      if chosen[fuller].count() == sites[fuller].whole.count() { continue }
+    counts = search.thin(no_skips(drawn), slot).choices.map(choice => choice.count())
+    for fuller, site in search.sites.list {
+      if counts[fuller] == site.whole.count() { continue }
 
       // Every safe version with more rounds in this repeat, and no fewer in any other, is too long.
-      at_least = List.filled_by(sites.size, at => {
-        Site { ..sites[at], fewest: chosen[at].count() + if at == fuller { 1 } else { 0 } }
-      })
-
-      if least_possible(drawn, steps, at_least, []) is some(total) { expect total > slot }
+      var fewest = copy counts
+      fewest[fuller] += 1
+      if least_possible(search, fewest) is some(total) { expect total > slot }
     }
   }
 }
