@@ -269,6 +269,31 @@ test "letters may change partway along a row of slashes if both say their effort
   ]
 }
 
+// A piece of a skyline that has one mistake. `lines` has its three rows, its letters and its label.
+data Fault { stage: Int, lines: Text, message: Text }
+
+const faults: List<Fault> = [
+  Fault { stage: 1, lines: "  |//|//|  |", message: "read as several ramps" },
+  Fault { stage: 1, lines: "  |# |##|aa|a = 1:00", message: "runs under several" },
+  Fault { stage: 1, lines: "  |# |##|bb|b = 400m", message: "400m is over" },
+  Fault { stage: 1, lines: " | |#|c|c = 10%-20%", message: "doesn't slope" },
+  Fault { stage: 2, lines: "  |  |##|d |d =", message: "under every column" },
+  Fault { stage: 3, lines: "        /|        /|////////#|         |", message: "this ramp bends" },
+  Fault { stage: 4, lines: " | |#|e|e = 800m", message: "800m is over" },
+]
+
+test "of two mistakes, the one of the earlier stage is reported, or else the one on the left" {
+  (first, second) = (each(faults), each(faults))
+  if first == second { return }
+
+  (left, right) = (first.lines.split('|').list(), second.lines.split('|').list())
+  var file = ""
+  for at, effort in [60, 40, 20] { file += "{effort}% |{left[at]} {right[at]}\n" }
+  file += "    ++\n     1s\n     {left[3]} {right[3]}\n{left[4]}\n{right[4]}"
+  reported = if second.stage < first.stage { second } else { first }
+  expect verdict(file).contains(reported.message)
+}
+
 type Height = Int where 0 <= it <= 4
 
 test "every second of a drawing has its column's effort" (heights: List<Height>, last: Height) {
