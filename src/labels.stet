@@ -5,7 +5,7 @@
 //   s = "sprint" 20s 160%
 //   e = easy min 1m
 import unicode
-import ./source { Line }
+import ./source { Line, Mistake }
 import ./units { Effort, Length, Seconds, clock }
 import ./workout { Interval, Letter, Role }
 
@@ -134,14 +134,15 @@ fn read_efforts(line: Line, word: Str) -> (Effort, Effort) {
 }
 
 // A runner's 400m is meters, which shows as a time that's far longer than the seconds `drawn`.
-pub fn Label.check_minutes(self, drawn: Int) {
-  if @may_be_meters and @seconds is some(seconds) and seconds > drawn * 10 {
-    word = "{seconds / 60}m"
-    fail @line.mistake(
-      "m means minutes, and {word} is over ten times the {clock(drawn)} that's drawn. "
-        + "Write {clock(seconds)} if you meant that, or put a distance in the name, as in \"{word}\""
-    )
-  }
+pub fn Label.find_distance(self, drawn: Int) -> Mistake? {
+  seconds = try @seconds
+  if not @may_be_meters or seconds <= drawn * 10 { return none }
+
+  word = "{seconds / 60}m"
+  @line.mistake(
+    "m means minutes, and {word} is over ten times the {clock(drawn)} that's drawn. "
+      + "Write {clock(seconds)} if you meant that, or put a distance in the name, as in \"{word}\""
+  )
 }
 
 // Puts the label on the intervals above one run of its letter.
@@ -154,7 +155,6 @@ pub fn Label.apply(self, edit intervals: List<Interval>, hard_from: Effort) {
 
   has_minimum = @role is :easy(minimum) and minimum > 0
   if intervals.size > 1 and (@seconds is not none or @efforts is not none or has_minimum) {
-    @check_minutes(workout.total_seconds(intervals))  // A distance needs other advice than this.
     fail @line.mistake("a time or an effort is for one block, but this letter runs under several")
   }
 
