@@ -9,20 +9,32 @@ import ./source { Line, Mistake }
 import ./units { Effort, Length, Seconds, clock }
 import ./workout { Interval, Letter, Role }
 
+// What a letter's line in the legend says, after the =.
+pub data Meaning {
+  name: Text = "",
+  seconds: Length? = none,
+  role: Role = :ordinary,
+  efforts: (Effort, Effort)? = none,
+}
+
+// A letter with a time or an effort can't run under several blocks.
+pub fn Meaning.is_for_one_block(self) -> Bool {
+  @seconds is not none or @efforts is not none or (@role is :easy(minimum) and minimum > 0)
+}
+
 pub type Label {
   pub readonly key: Letter,
   line: Line,
-  name: Text = "",
-  role: Role = :ordinary,
-  seconds: Length? = none,
-  may_be_meters: Bool = false,  // Its time is only a number and m.
-  efforts: (Effort, Effort)? = none,
+  meaning: Meaning,
+  may_be_meters: Bool,  // Its time is only a number and m.
 }
 
 // A run of columns that have the same letter under them, or no letter.
 pub data Span { start: Size, end: Size, label: Label? }
 
-pub fn Span.has_exact_effort(self) -> Bool { @label is some(label) and label.efforts is not none }
+pub fn Span.has_exact_effort(self) -> Bool {
+  @label is some(label) and label.meaning.efforts is not none
+}
 
 const separators = ascii_set(" ,")
 
@@ -66,7 +78,7 @@ pub fn read_spans(letters: Line?, legend: [Line], start: Size, width: Size) -> L
 fn read_legend(lines: [Line]) -> Map<Char, Label> {
   var labels = Map<Char, Label>()
   for line in lines {
-    (before, some(meaning)) = line.text.cut('=') else panic("a definition has an =")
+    (before, some(text)) = line.text.cut('=') else panic("a definition has an =")
     written = before.trim().char_list()[0]
     key = Letter.of(written) else fail line.mistake(wrong_width(written))
     if not (unicode.is_letter(key) or key.is_digit()) {
@@ -74,7 +86,7 @@ fn read_legend(lines: [Line]) -> Map<Char, Label> {
     }
 
     if labels.has(key) { fail line.mistake("{key} is defined twice") }
-    labels[key] = read_label(key, line, meaning)
+    labels[key] = read_label(key, line, text)
   }
 
   labels
@@ -83,27 +95,27 @@ fn read_legend(lines: [Line]) -> Map<Char, Label> {
 fn wrong_width(key: Char) -> Text { "{key} isn't one column wide, so use another letter" }
 
 // A name has to be in quotes, so that a misspelled `locked` can't pass for one.
-fn read_label(key: Letter, line: Line, meaning: Str) -> Label {
-  (name, rest) = match meaning.split('"').list() {
+fn read_label(key: Letter, line: Line, text: Str) -> Label {
+  (name, rest) = match text.split('"').list() {
     [all] => ("", "{all}")
     [before, name, after] => ("{name}", "{before} {after}")
     else => fail line.mistake("a label can have one name, in double quotes")
   }
 
-  var label = Label { key, line, name }, minimum: Seconds? = none
+  var meaning = Meaning { name }, may_be_meters = false, minimum: Seconds? = none
   var words = rest.split_in(separators).filter(word => not word.is_empty()).reversed()
   while words.pop() is some(word) {
     if word is "locked" | "easy" {
-      if label.role != :ordinary { fail line.mistake("a label is either locked or easy, once") }
-      label.role = if word == "locked" { :locked } else { :easy(0) }
+      if meaning.role != :ordinary { fail line.mistake("a label is either locked or easy, once") }
+      meaning.role = if word == "locked" { :locked } else { :easy(0) }
     } else if word == "min" and minimum is none {
       time = words.pop() else fail line.mistake("min needs a time, as in min 2m")
       minimum = read_time(line, time)
-    } else if word.ends_with("%") and label.efforts is none {
-      label.efforts = read_efforts(line, word)
-    } else if word[0].is_digit() and not word.ends_with("%") and label.seconds is none {
-      label.seconds = read_time(line, word)
-      label.may_be_meters = word.strip_suffix("m")?.parse_digits(10) is not none
+    } else if word.ends_with("%") and meaning.efforts is none {
+      meaning.efforts = read_efforts(line, word)
+    } else if word[0].is_digit() and not word.ends_with("%") and meaning.seconds is none {
+      meaning.seconds = read_time(line, word)
+      may_be_meters = word.strip_suffix("m")?.parse_digits(10) is not none
     } else {
       fail line.mistake(
         "unexpected '{word}': a label has a \"name\", a time, an effort, and locked or easy"
@@ -112,11 +124,11 @@ fn read_label(key: Letter, line: Line, meaning: Str) -> Label {
   }
 
   if minimum is some(seconds) {
-    if label.role is not :easy(_) { fail line.mistake("only an easy stretch has a min") }
-    label.role = :easy(seconds)
+    if meaning.role is not :easy(_) { fail line.mistake("only an easy stretch has a min") }
+    meaning.role = :easy(seconds)
   }
 
-  label
+  Label { key, line, meaning, may_be_meters }
 }
 
 fn read_time(line: Line, word: Str) -> Length {
@@ -135,7 +147,7 @@ fn read_efforts(line: Line, word: Str) -> (Effort, Effort) {
 
 // A runner's 400m is meters, which shows as a time that's far longer than the seconds `drawn`.
 pub fn Label.find_distance(self, drawn: Int) -> Mistake? {
-  seconds = try @seconds
+  seconds = try @meaning.seconds
   if not @may_be_meters or seconds <= drawn * 10 { return none }
 
   word = "{seconds / 60}m"
@@ -150,29 +162,28 @@ pub fn Label.apply(self, edit intervals: List<Interval>, hard_from: Effort) {
   // A lock covers all of them, however many there are.
   claim intervals.size == (old intervals).size
   claim if succeeds {
-    every interval in intervals { interval.role == @role }
+    every interval in intervals { interval.role == @meaning.role }
   }
 
-  has_minimum = @role is :easy(minimum) and minimum > 0
-  if intervals.size > 1 and (@seconds is not none or @efforts is not none or has_minimum) {
+  if intervals.size > 1 and @meaning.is_for_one_block() {
     fail @line.mistake("a time or an effort is for one block, but this letter runs under several")
   }
 
   for edit interval in intervals {
-    (from, to) = @efforts else (interval.from, interval.to)
+    (from, to) = @meaning.efforts else (interval.from, interval.to)
     if (to - from).sign() != (interval.to - interval.from).sign() {
       fail @line.mistake("this effort doesn't slope the way that its block does")
     }
 
     interval = Interval {
-      seconds: @seconds else interval.seconds,
+      seconds: @meaning.seconds else interval.seconds,
       from,
       to,
-      name: @name,
-      role: @role,
+      name: @meaning.name,
+      role: @meaning.role,
     }
 
-    if @role is :easy(minimum) {
+    if @meaning.role is :easy(minimum) {
       if interval.is_hard(hard_from) {
         fail @line.mistake("this is marked easy, but {hard_from}% and above counts as hard")
       }
