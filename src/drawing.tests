@@ -1,3 +1,4 @@
+import unicode
 import ./reading
 import ./samples { Parts }
 import ./workout { Role }
