@@ -46,7 +46,7 @@ spec fn spread(interval: Interval) -> Int { max((interval.to - interval.from).ab
 
 // Between two efforts at which intervals start or end, time builds up evenly. So it's enough to
 // compare at each of those, and just below it.
-pub fn is_no_harder(left: [Interval], drawn: [Interval]) -> Bool {
+pub fn check_as_easy(left: [Interval], drawn: [Interval]) -> Bool {
   claim result == is_as_easy(left, drawn)
 
   if left == drawn { return true }

@@ -2,7 +2,7 @@ import ./samples { Rests }
 
 // Each interval is given as its seconds, and the efforts at its two ends.
 fn stands_in(left: [(Int, Int, Int)], drawn: [(Int, Int, Int)]) -> Bool {
-  is_no_harder(intervals(left), intervals(drawn))
+  check_as_easy(intervals(left), intervals(drawn))
 }
 
 fn intervals(parts: [(Int, Int, Int)]) -> List<Interval> {
@@ -39,5 +39,5 @@ test "many long ramps are compared to the second" {
 
 test "any two recoveries compare as they do in a slow model" (left: Rests, drawn: Rests) {
   (has, needs) = (left.map(rest => rest.interval()), drawn.map(rest => rest.interval()))
-  expect is_no_harder(has, needs) == samples.is_as_easy(has, needs)
+  expect check_as_easy(has, needs) == samples.is_as_easy(has, needs)
 }

@@ -4,7 +4,7 @@ import ./remains { all_seconds, is_cut_from, locked_ones, shorten, shortened }
 import ./repeats { Step, in_ladders, unfolded }
 import ./rungs { RungCut, is_cut_by_rungs, loses_no_rung }
 import ./safety { is_safe }
-import ./skipping { CannotSkip, after_skipping, can_skip, is_named, leave_out }
+import ./skipping { CannotSkip, after_skipping, can_skip, is_named, skip }
 import ./thinning { Search, Thinned, is_safe_cut }
 import ./trimming { fully_trimmed, is_trimmed_evenly, is_trimmed_from }
 import ./units { Effort, Length, clock }
@@ -145,7 +145,7 @@ pub fn fit(
     <= after_skipping(skips, whole).sum()
   if shortest > slot { fail DoesNotFit { shortest } }
 
-  unskipped = leave_out(skipped, thinned.cut.kept)
+  unskipped = skip(skipped, thinned.cut.kept)
   proof skipping.stays_safe(drawn, skipped, thinned.cut.kept, thinned.cut.lost_rungs, hard_from)
   kept = trimming.trim(intervals, unskipped, hard_from, slot, session.scale)
   proof rungs.no_ladder_no_loss(steps, thinned.cut)

@@ -155,7 +155,7 @@ fn is_needed(drawn: [Interval], kept: [Int], hard_from: Effort, recovery: Size) 
     if at != recovery and kept[at] > 0 { others.push(drawn[at]) }
   }
 
-  not ease.is_no_harder(others, drawn[recovery..recovery + 1])
+  not ease.check_as_easy(others, drawn[recovery..recovery + 1])
 }
 
 fn is_work(interval: Interval, kept: Int, hard_from: Effort) -> Bool {

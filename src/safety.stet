@@ -177,7 +177,9 @@ fn recovers(
     finds_recovery(before, gap, after, shorten(gap, kept))
   }
 
-  is_whole and covers(gap, kept, gap[..first]) and covers(gap, kept, gap[last + 1..])
+  is_whole
+    and check_makes_up_for(gap, kept, gap[..first])
+    and check_makes_up_for(gap, kept, gap[last + 1..])
 }
 
 fn is_untrimmed(gap: [Interval], kept: [Int]) -> Bool {
@@ -206,9 +208,9 @@ fn finds_recovery(
   false
 }
 
-fn covers(gap: [Interval], kept: [Int], recovery: [Interval]) -> Bool {
+fn check_makes_up_for(gap: [Interval], kept: [Int], recovery: [Interval]) -> Bool {
   proved require kept.size == gap.size and every at in 0..gap.size { is_allowed(gap[at], kept[at]) }
   claim result == makes_up_for(gap, kept, recovery)
 
-  kept.sum() >= workout.total_seconds(recovery) and ease.is_no_harder(shorten(gap, kept), recovery)
+  kept.sum() >= workout.total_seconds(recovery) and ease.check_as_easy(shorten(gap, kept), recovery)
 }

@@ -97,7 +97,7 @@ pub spec fn after_skipping(skipped: [Bool], kept: [Int]) -> [Int] {
   range_list(0, kept.size).map(at => if skipped.get(at) == true { 0 } else { kept[at] })
 }
 
-pub fn leave_out(skipped: [Bool], kept: [Int]) -> List<Int> {
+pub fn skip(skipped: [Bool], kept: [Int]) -> List<Int> {
   require skipped.size == kept.size
   claim result == after_skipping(skipped, kept)
 

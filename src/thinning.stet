@@ -5,7 +5,7 @@ import ./remains
 import ./repeats { Step, unfolded }
 import ./rungs { RungCut, is_cut_by_rungs }
 import ./safety { is_safe }
-import ./skipping { after_skipping, leave_out }
+import ./skipping { after_skipping, skip }
 import ./trimming
 import ./units { Effort }
 import ./workout { Interval }
@@ -64,11 +64,11 @@ pub fn Search.thin(self, skipped: [Bool], slot: Int) -> Thinned {
 
 // Returns the session's length once it's had its stretches skipped, and been trimmed all it can be.
 pub fn Search.shortest(self, kept: [Int], skipped: [Bool]) -> Int {
-  trimming.shortest(@drawn, leave_out(skipped, kept), @hard_from)
+  trimming.shortest(@drawn, skip(skipped, kept), @hard_from)
 }
 
 // If a repeat's rounds are skipped, what's between them may be all that's left of the session.
-fn has_time(kept: [Int], skipped: [Bool]) -> Bool { leave_out(skipped, kept).sum() > 0 }
+fn has_time(kept: [Int], skipped: [Bool]) -> Bool { skip(skipped, kept).sum() > 0 }
 
 spec fn is_full(sites: [Site], choices: [Choice]) -> Bool {
   choices.size == sites.size

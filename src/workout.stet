@@ -11,9 +11,9 @@ pub type Letter = Char where unicode.char_width(it) == 1
 
 // What shortening may do to an interval.
 pub type Role =
-  | ordinary       // It can only go along with a round of a repeat.
+  | ordinary       // It's never trimmed, but can go whole: with a round or a rung, or by --skip.
   | locked         // It always stays whole.
-  | easy(Seconds)  // It can also be trimmed, down to this minimum.
+  | easy(Seconds)  // It can go in the same ways, and can also be trimmed, down to this minimum.
 
 // A ramp goes evenly from one effort to another. A level interval has the same effort for both.
 pub data Interval {
