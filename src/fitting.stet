@@ -33,69 +33,38 @@ pub fn fit(
   names_to_skip: [Text] = [],
 ) -> Fitted {
   spec drawn = session.intervals
+  spec hard_from = session.hard_from
+  spec skips = drawn.map(interval => is_named(interval, names_to_skip))
+  spec plain = repeats.fold(drawn, hard_from)
+  spec written = if with_ladders { repeats.find_ladders(plain, hard_from) } else { plain }
+
+  // The result fits, is safe, and does no harm.
   claim if succeeds {
-    is_safe(drawn, result.kept, result.untrimmed.lost_rungs, session.hard_from)
+    total_seconds(result.intervals) <= slot
       and result.intervals == shortened(drawn, result.kept)
-      and total_seconds(result.intervals) <= slot
+      and is_safe(drawn, result.kept, result.untrimmed.lost_rungs, hard_from)
+      and does_no_harm(drawn, result.intervals, names_to_skip)
+      and keeps_each_kind(drawn, result.intervals, hard_from, with_ladders, written)
+  }
+
+  // First whole rounds of the written repeats go, and the biggest rungs of the written ladders.
+  // Ladders are only set aside if they don't meet the slot.
+  claim if succeeds {
+    (with_ladders or loses_no_rung(result.untrimmed))
+      and (is_cut_by_rungs(written, result.untrimmed)
+        or (plan(drawn, written, hard_from, skips, slot).shortest > slot
+          and is_cut_by_rungs(plain, result.untrimmed)
+          and loses_no_rung(result.untrimmed)))
+  }
+
+  // After that nothing goes but the named stretches, and time from those marked easy.
+  claim if succeeds {
+    is_trimmed_to_slot(session, after_skipping(skips, result.untrimmed.kept), result.kept, slot)
   }
 
   // A bad name is refused whatever the slot, and a good one never is.
-  spec are_names_good = can_skip(drawn, session.hard_from, names_to_skip)
+  spec are_names_good = can_skip(drawn, hard_from, names_to_skip)
   claim (fails CannotSkip) == not are_names_good
-
-  // Nothing goes but whole rounds of the written repeats, the biggest rungs of the written ladders,
-  // the named stretches, and time from those marked easy. Ladders are only set aside if they don't
-  // meet the slot.
-  spec skips = drawn.map(interval => is_named(interval, names_to_skip))
-  spec plain = repeats.fold(drawn, session.hard_from)
-  spec written = if with_ladders { repeats.find_ladders(plain, session.hard_from) } else { plain }
-  claim if succeeds {
-    is_trimmed_from(drawn, after_skipping(skips, result.untrimmed.kept), result.kept)
-  }
-
-  claim if succeeds {
-    is_trimmed_evenly(
-      drawn,
-      after_skipping(skips, result.untrimmed.kept),
-      result.kept,
-      session.hard_from,
-      session.scale,
-    )
-  }
-
-  claim if succeeds {
-    is_cut_by_rungs(written, result.untrimmed)
-      or (plan(drawn, written, session.hard_from, skips, slot).shortest > slot
-        and is_cut_by_rungs(plain, result.untrimmed)
-        and loses_no_rung(result.untrimmed))
-  }
-
-  claim if succeeds and not with_ladders { loses_no_rung(result.untrimmed) }
-
-  // A slot that's met without ladders is met with them.
-  spec is_met_without_ladders =
-    are_names_good and plan(drawn, plain, session.hard_from, skips, slot).shortest <= slot
-  claim if with_ladders {
-    succeeds or not is_met_without_ladders
-  } else {
-    succeeds == is_met_without_ladders
-  }
-
-  // It's never refused if skipping and trimming are enough, and then no round or rung goes.
-  // Trimming stops at the slot.
-  spec whole = all_seconds(drawn)
-  claim if are_names_good
-      and fully_trimmed(drawn, after_skipping(skips, whole), session.hard_from) <= slot {
-    succeeds and result.untrimmed.kept == whole
-  }
-
-  claim if succeeds {
-    result.kept.sum() == min(after_skipping(skips, result.untrimmed.kept).sum(), slot)
-  }
-
-  claim if names_to_skip.is_empty() and whole.sum() <= slot {
-    succeeds and result.intervals == drawn
-  }
 
   // If what's left after skipping fits, nothing else goes or changes.
   spec left = drawn.filter(interval => not is_named(interval, names_to_skip))
@@ -103,41 +72,38 @@ pub fn fit(
     succeeds and result.intervals == left
   }
 
+  // If skipping and trimming are enough, the slot is met and no round or rung goes.
+  spec whole = all_seconds(drawn)
+  claim if are_names_good
+      and fully_trimmed(drawn, after_skipping(skips, whole), hard_from) <= slot {
+    succeeds and result.untrimmed.kept == whole
+  }
+
+  // A slot that's met without ladders is met with them.
+  spec is_met_without_ladders =
+    are_names_good and plan(drawn, plain, hard_from, skips, slot).shortest <= slot
+  claim if with_ladders {
+    succeeds or not is_met_without_ladders
+  } else {
+    succeeds == is_met_without_ladders
+  }
+
   // A refusal offers a longer time, which a safe version really takes.
   claim if fails DoesNotFit { shortest: offer } {
     offer > slot and any cut: RungCut {
-      (is_safe_cut(drawn, written, session.hard_from, cut)
-          or is_safe_cut(drawn, plain, session.hard_from, cut))
+      (is_safe_cut(drawn, written, hard_from, cut) or is_safe_cut(drawn, plain, hard_from, cut))
         and (with_ladders or loses_no_rung(cut))
-        and fully_trimmed(drawn, after_skipping(skips, cut.kept), session.hard_from) == offer
+        and fully_trimmed(drawn, after_skipping(skips, cut.kept), hard_from) == offer
     }
   }
 
-  // These say what mustn't happen to a client, without relying on `kept`.
-  claim if succeeds { locked_ones(result.intervals) == locked_ones(drawn) }
-  claim if succeeds {
-    every interval in result.intervals { is_cut_from(drawn, interval) }
-  }
-
-  claim if succeeds {
-    every interval in result.intervals { not is_named(interval, names_to_skip) }
-  }
-
-  claim if succeeds {
-    every work in drawn {
-      if work.is_hard(session.hard_from) and not (with_ladders and in_ladders(written).has(work)) {
-        result.intervals.has(work)
-      }
-    }
-  }
-
-  (intervals, hard_from) = (session.intervals, session.hard_from)
-  skipped = skipping.choose(intervals, hard_from, names_to_skip)
-  folded = repeats.fold(intervals, hard_from)
+  intervals = session.intervals
+  skipped = skipping.choose(intervals, session.hard_from, names_to_skip)
+  folded = repeats.fold(intervals, session.hard_from)
   Plan { steps, sites, thinned, shortest } = if with_ladders {
-    plan_with_ladders(intervals, folded, hard_from, skipped, slot)
+    plan_with_ladders(intervals, folded, session.hard_from, skipped, slot)
   } else {
-    plan(intervals, folded, hard_from, skipped, slot)
+    plan(intervals, folded, session.hard_from, skipped, slot)
   }
 
   proof skipping.what_is_left(drawn, names_to_skip)
@@ -147,7 +113,7 @@ pub fn fit(
 
   unskipped = skip(skipped, thinned.cut.kept)
   proof skipping.stays_safe(drawn, skipped, thinned.cut.kept, thinned.cut.lost_rungs, hard_from)
-  kept = trimming.trim(intervals, unskipped, hard_from, slot, session.scale)
+  kept = trimming.trim(intervals, unskipped, session.hard_from, slot, session.scale)
   proof rungs.no_ladder_no_loss(steps, thinned.cut)
   prove every work in drawn {
     if work.is_hard(hard_from) and not in_ladders(steps).has(work) {
@@ -162,6 +128,36 @@ pub fn fit(
   proof skipping.none_is_named(drawn, kept, names_to_skip)
   changes = describe_changes(intervals, sites, thinned, skipped, kept)
   Fitted { intervals: shorten(intervals, kept), kept, untrimmed: thinned.cut, changes }
+}
+
+// Every locked interval is whole, nothing is longer or harder than it was drawn, and nothing has a
+// name to skip. This says what mustn't happen to a client, so it doesn't rely on `kept`.
+spec fn does_no_harm(drawn: [Interval], remaining: [Interval], names_to_skip: [Text]) -> Bool {
+  locked_ones(remaining) == locked_ones(drawn) and every interval in remaining {
+    is_cut_from(drawn, interval) and not is_named(interval, names_to_skip)
+  }
+}
+
+// No kind of hard interval disappears, unless it's a rung. This doesn't rely on `kept` either.
+spec fn keeps_each_kind(
+  drawn: [Interval],
+  remaining: [Interval],
+  hard_from: Effort,
+  with_ladders: Bool,
+  written: [Step],
+) -> Bool {
+  every work in drawn {
+    if work.is_hard(hard_from) and not (with_ladders and in_ladders(written).has(work)) {
+      remaining.has(work)
+    }
+  }
+}
+
+// Only easy stretches have lost time, each by its share to within a column, and just enough to fit.
+spec fn is_trimmed_to_slot(session: Workout, before: [Int], after: [Int], slot: Int) -> Bool {
+  is_trimmed_from(session.intervals, before, after)
+    and is_trimmed_evenly(session.intervals, before, after, session.hard_from, session.scale)
+    and after.sum() == min(before.sum(), slot)
 }
 
 // The cuts to make in `steps`, and the least time that skipping and trimming can then leave.
