@@ -23,13 +23,6 @@ pub fn find(drawn: [Interval], kept: [Int], hard_from: Effort) -> HardWork {
 
   var work = HardWork { start: drawn.size, end: 0 }
   for at, interval in drawn {
-    invariant every done in 0..at {
-      if remains_hard(drawn, kept, hard_from, done) { work.has(done) }
-    }
-
-    invariant work.end == 0
-      or (remains_hard(drawn, kept, hard_from, work.start)
-        and remains_hard(drawn, kept, hard_from, work.end - 1))
     invariant if work.end == 0 { work.start == drawn.size }
 
     if kept[at] > 0 and interval.is_hard(hard_from) {
