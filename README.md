@@ -250,7 +250,7 @@ is a repeat that can lose a round.
 ## Limits
 
 - Folding 1,000 intervals takes a fraction of a second, but the time grows steeply after that, and
-  most where they repeat. `steps` on 7,000 equal intervals takes over two minutes and 1.6 GB.
+  most where they repeat. `steps` on 7,000 equal intervals takes about two minutes and 1.6 GB.
 - `fit` doesn't try every combination of cuts. So it can refuse a slot that one of them would meet,
   or drop a round or a rung that one would keep. Such refusals have been seen with `--ladders`,
   where a ladder is close to several repeats.
